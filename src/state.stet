@@ -1,0 +1,15 @@
+// The stored data, and the rules that every change to it has to follow.
+import server/saved_state
+import server/store
+
+pub type State { datagrams: store.Table<Int, List<u8>> = store.Table() }
+
+pub State is store.Tables
+
+pub const database = saved_state.Database<State>.new()
+
+pub State is saved_state.Stored {
+  fn rules(_before: State, _after: State, edit _tx: saved_state.Tx) {}
+}
+
+pub fn State.record(edit self, datagram: [u8]) { @datagrams.insert(@datagrams.size(), datagram) }

@@ -1,0 +1,20 @@
+// Receives syslog over UDP (RFC 5426), where each datagram is one message and gets no reply.
+import error
+import net
+import server/rules
+import ./state { database }
+
+const max_datagram_size = 65_536
+
+// Receives until the task is canceled.
+pub fn receive(socket: net.Socket) {
+  loop {
+    var datagram = List<u8>()
+    match Udp.receive(socket, edit datagram, max_datagram_size) {
+      :ok(_, _) => database.change(rules.no_caller(), (state, _) => state.record(datagram))
+      :refused | :timed_out => {}
+      :canceled => return
+      :closed | :malformed => fail error.other("the UDP socket failed")
+    }
+  }
+}
