@@ -1,8 +1,9 @@
 // The stored data, and the rules that every change to it has to follow.
 import server/saved_state
 import server/store
+import ./message { Event }
 
-pub type State { datagrams: store.Table<Int, List<u8>> = store.Table() }
+pub type State { events: store.Table<Int, Event> = store.Table() }
 
 pub State is store.Tables
 
@@ -12,4 +13,4 @@ pub State is saved_state.Stored {
   fn rules(_before: State, _after: State, edit _tx: saved_state.Tx) {}
 }
 
-pub fn State.record(edit self, datagram: [u8]) { @datagrams.insert(@datagrams.size(), datagram) }
+pub fn State.record(edit self, event: Event) { @events.insert(@events.size(), event) }

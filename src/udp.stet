@@ -2,6 +2,7 @@
 import error
 import net
 import server/rules
+import ./normalize { Arrival }
 import ./state { database }
 
 const max_datagram_size = 65_536
@@ -11,7 +12,12 @@ pub fn receive(socket: net.Socket) {
   loop {
     var datagram = List<u8>()
     match Udp.receive(socket, edit datagram, max_datagram_size) {
-      :ok(_, _) => database.change(rules.no_caller(), (state, _) => state.record(datagram))
+      :ok(_, peer) => {
+        endpoint = peer.endpoint() else fail error.other("the UDP socket has no IP address")
+        arrival = Arrival { sender: "{endpoint.address.unmapped()}", time: Clock.now() }
+        event = normalize.event_of(datagram, arrival) else continue
+        database.change(rules.no_caller(), (state, _) => state.record(event))
+      }
       :refused | :timed_out => {}
       :canceled => return
       :closed | :malformed => fail error.other("the UDP socket failed")

@@ -1,0 +1,66 @@
+// The one form that both styles of syslog message are normalized to.
+import addr
+import ./printable
+
+// A higher rank is more severe. The cases are in the order of their codes on the wire.
+pub table Severity | rank: Int {
+  emergency        | 7
+  alert            | 6
+  critical         | 5
+  error            | 4
+  warning          | 3
+  notice           | 2
+  info             | 1
+  debug            | 0
+}
+
+// The cases are in the order of their codes on the wire.
+pub type Facility =
+  | kern
+  | user
+  | mail
+  | daemon
+  | auth
+  | syslog
+  | lpr
+  | news
+  | uucp
+  | cron
+  | authpriv
+  | ftp
+  | ntp
+  | audit
+  | alert
+  | clock
+  | local0
+  | local1
+  | local2
+  | local3
+  | local4
+  | local5
+  | local6
+  | local7
+
+// Everything but the time, so two messages are identical if they're equal. Each text has been
+// through `printable.escape`, and is empty if the sender left it out.
+pub data Message {
+  host: Text,
+  sender: Text,  // the IP address that it came from, which may be a relay's
+  facility: Facility,
+  severity: Severity,
+  app: Text = "",
+  process: Text = "",
+  message_id: Text = "",
+  structured_data: Text = "",
+  text: Text = "",
+}
+
+pub data Event { message: Message, time: Moment }
+
+pub const max_host_size = 255  // from RFC 5424
+
+// Gives each host one spelling, for filing its messages and for looking them up.
+pub fn host_name(word: [u8]) -> Text {
+  if addr.parse(word) is some(address) { return "{address.unmapped()}" }
+  printable.escape(word.lower_ascii())
+}
