@@ -4,25 +4,32 @@ import net
 import serving
 import system
 import tasks
+import tzdata
+import zone { Zone }
 import server/saved_state
 import ./state { database }
 import ./udp
 
+const program: Literal = "syslog-receiver"
+
 data Options is cli.Cli {
   listen: net.Address,  // where devices send syslog
   data: cli.File,       // the folder that holds the messages
+  zone: Text = "UTC",   // the time zone of old-style timestamps
 }
 
 fn main() {
   system.private_file_modes()  // so that this machine's other users can't read what it saves
-  options = cli.read<Options>("syslog-receiver")
+  options = cli.read<Options>(program)
+  local_zone = tzdata.load(options.zone)
+    else fail cli.invalid(program, "--zone must be a name such as Europe/Berlin")
   with saved_state.Store = database.open_in(options.data.path()) {
-    database.upkeep().run(() => serve(options))
+    database.upkeep().run(() => serve(options, local_zone))
   }
 }
 
-fn serve(options: Options) {
+fn serve(options: Options, local_zone: Zone) {
   _serving = serving.begin()
   socket = net.listen_udp(options.listen.host, options.listen.port)
-  tasks.cancel_when(() => udp.receive(socket), () => { _ = Signal.wait_for_term() })
+  tasks.cancel_when(() => udp.receive(socket, local_zone), () => { _ = Signal.wait_for_term() })
 }

@@ -1,7 +1,8 @@
 // Makes an Event of whatever a device sends. Nothing is refused: what can't be understood is kept
 // as text, under the sender's address and the time that it arrived.
+import zone { Zone }
 import ./message { Event, Facility, Message, Severity }
-import ./printable
+import ./rfc3164
 import ./rfc5424
 
 type Priority = Int where 0 <= it <= 191
@@ -13,10 +14,10 @@ const line_endings = ascii_set("\r\n\0")
 pub data Arrival { sender: Text, time: Moment }
 
 // Returns none only if the frame has nothing in it but line endings.
-pub fn event_of(frame: [u8], arrival: Arrival) -> Event? {
+pub fn event_of(frame: [u8], arrival: Arrival, local_zone: Zone) -> Event? {
   line = frame[..(try frame.find_last_where(byte => not line_endings.has(byte))) + 1]
   (priority, body) = cut_priority(line) else (default_priority, line)
-  var event = Event {
+  defaults = Event {
     time: arrival.time,
     message: Message {
       host: arrival.sender,
@@ -26,9 +27,7 @@ pub fn event_of(frame: [u8], arrival: Arrival) -> Event? {
     },
   }
 
-  if rfc5424.parse(body, event) is some(parsed) { return parsed }
-  event.message.text = printable.escape(body)
-  event
+  rfc5424.parse(body, defaults) else rfc3164.parse(body, defaults, local_zone)
 }
 
 // Splits "<34>rest" into 34 and "rest".

@@ -3,7 +3,7 @@ import ./samples { moment }
 const now = "2027-01-06T12:00:00Z"
 
 fn try_read(frame: [u8]) -> Event? {
-  event_of(frame, Arrival { sender: "10.0.0.9", time: moment(now) })
+  event_of(frame, Arrival { sender: "10.0.0.9", time: moment(now) }, Zone.new_utc())
 }
 
 fn read(frame: [u8]) -> Event { try_read(frame) else panic("the frame is empty") }
@@ -72,5 +72,83 @@ test "a broken header keeps its severity, and the rest as text" {
     event = read("<11>{body}")
     expect event.time == moment(now) and event.message.host == "10.0.0.9"
     expect event.message.severity == :error and event.message.text == body
+  }
+}
+
+// ## The old style
+
+test "an old-style message comes out the same as its new-style twin" {
+  expect read("<34>Jan  6 11:59:58 Gate su[7]: it failed")
+    == read("<34>1 2027-01-06T11:59:58Z gate su 7 - - it failed")
+}
+
+test "each part of an old-style header may be missing" {
+  for (body, host, app, text) in [
+    ("Jan 6 12:00:00 gate su: no", "gate", "su", "no"),
+    ("Jan 06 12:00:00 gate link  down", "gate", "", "link  down"),
+    ("Jan  6 12:00:00 su[7]: no", "10.0.0.9", "su", "no"),
+    ("Jan  6 12:00:00.000: %LINK-3-UPDOWN: down", "10.0.0.9", "%LINK-3-UPDOWN", "down"),
+    ("Jan  6 12:00:00 fe80::1 su: no", "fe80::1", "su", "no"),
+    ("Jan  6 12:00:00", "10.0.0.9", "", ""),
+    ("2027-01-06T13:00:00+01:00 gate su: no", "gate", "su", "no"),
+    ("printer: paper jam", "10.0.0.9", "printer", "paper jam"),
+    ("paper jam", "10.0.0.9", "", "paper jam"),
+  ] {
+    event = read("<34>{body}")
+    expect event.time == moment(now)
+    expect event.message.host == host and event.message.app == app and event.message.text == text
+  }
+}
+
+fn dated(stamp: Str, received: Str, zone_rule: Str = "UTC0") -> Text {
+  local_zone = zone.parse_posix(zone_rule) else panic("not a zone")
+  arrival = Arrival { sender: "10.0.0.9", time: moment(received) }
+  event = event_of("<13>{stamp} gate up", arrival, local_zone) else panic("the frame is empty")
+  zone.format("%F %T", event.time)
+}
+
+const berlin = "CET-1CEST,M3.5.0,M10.5.0/3"
+
+test "a December message received in January is dated to the year just ended" {
+  day = each(1..=31).zero_pad(2)
+  received = each("2027-01-01T00:00:00Z", "2027-01-31T23:59:59Z")
+  expect dated("Dec {day} 23:59:59", received) == "2026-12-{day} 23:59:59"
+}
+
+test "a clock that reaches New Year early is dated to the year about to begin" {
+  expect dated("Jan  1 00:00:05", "2026-12-31T23:59:58Z") == "2027-01-01 00:00:05"
+}
+
+test "the time and the month of arrival are both taken in the local zone" {
+  expect dated("Dec 31 23:59:59", "2026-12-31T23:00:01Z", berlin) == "2026-12-31 22:59:59"
+  expect dated("Feb  1 12:00:00", "2026-12-31T23:00:01Z", berlin) == "2027-02-01 11:00:00"
+}
+
+test "in the hour that happens twice, a message is dated to the nearer one" {
+  expect dated("Oct 25 02:30:00", "2026-10-25T00:30:01Z", berlin) == "2026-10-25 00:30:00"
+  expect dated("Oct 25 02:30:00", "2026-10-25T01:30:01Z", berlin) == "2026-10-25 01:30:00"
+}
+
+test "a device that missed the start of summer time is still dated right" {
+  expect dated("Mar 28 02:30:00", "2027-03-28T01:30:01Z", berlin) == "2027-03-28 01:30:00"
+}
+
+test "a date that doesn't exist is kept as text, at the time of arrival" {
+  expect dated("Feb 29 08:00:00", "2028-03-01T00:00:00Z") == "2028-02-29 08:00:00"
+
+  body = each("Feb 29 08:00:00 gate up", "Jan 32 08:00:00 gate up", "Jan  6 24:00:00 gate up")
+  event = read("<13>{body}")
+  expect event.time == moment(now) and event.message.text == body
+}
+
+test "a damaged message still has a host, and no field can break a line" (at: u8, junk: List<u8>) {
+  for line in [`<34>1 2027-01-06T11:59:58Z h a 1 m [a b="c"] x`, "<34>Jan  6 11:59:58 h a[1]: x"] {
+    cut = Int(at) % line.size
+    message = read(concat([line[..cut], junk, line[cut..]])).message
+    words = [message.host, message.app, message.process, message.message_id].join("")
+    expect not message.host.is_empty() and not words.has(' ')
+
+    everything = "{words}{message.structured_data}{message.text}"
+    expect not everything.char_list().any(char => char.is_unsafe_to_print())
   }
 }
