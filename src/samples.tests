@@ -1,4 +1,17 @@
 // Helpers that the other tests share.
 import time
+import ./message { Event, Message, Severity }
+import ./tally { Tally }
 
 pub fn moment(text: Str) -> Moment { time.parse(text) else panic("not a time") }
+
+pub fn event(host: Str, severity: Severity, text: Str, second: Int = 0) -> Event {
+  Event {
+    message: Message { host, sender: "10.0.0.9", facility: :user, severity, text },
+    time: Moment.from_seconds(second),
+  }
+}
+
+pub fn tally_of(count: Int, first_second: Int, last_second: Int) -> Tally {
+  Tally { count, first: Moment.from_seconds(first_second), last: Moment.from_seconds(last_second) }
+}

@@ -2,8 +2,9 @@
 import server/saved_state
 import server/store
 import ./message { Event }
+import ./runs { Runs }
 
-pub type State { events: store.Table<Int, Event> = store.Table() }
+pub type State { pub readonly runs: Runs = Runs() }
 
 pub State is store.Tables
 
@@ -13,4 +14,4 @@ pub State is saved_state.Stored {
   fn rules(_before: State, _after: State, edit _tx: saved_state.Tx) {}
 }
 
-pub fn State.record(edit self, event: Event) { @events.insert(@events.size(), event) }
+pub fn State.record(edit self, event: Event) { @runs.add(event) }

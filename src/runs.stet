@@ -1,0 +1,38 @@
+// The stored messages. A *run* is one or more identical messages that a host sent in a row.
+import server/store
+import ./message { Event, Message }
+import ./tally { Tally }
+
+pub data Run { message: Message, tally: Tally }
+
+// Runs sort from the least severe to the most, and then in the order that they began.
+pub type RunKey = (Int, Int)
+
+pub type Runs {
+  pub readonly rows: store.Table<RunKey, Run> = store.Table(),
+  latest: store.Table<Text, RunKey> = store.Table(),  // the run that a host's next message may join
+  next_number: Int = 0,
+}
+
+pub Runs is store.Tables
+
+pub fn Runs.new() -> Runs { Runs {} }
+
+pub fn Runs.add(edit self, event: Event) {
+  message = event.message
+  if @run_to_join(message) is some((key, run)) {
+    @rows.put(key, Run { message, tally: run.tally.plus(Tally.one(event.time)) })
+    return
+  }
+
+  key = (message.severity.rank, @next_number)
+  @next_number += 1
+  @rows.insert(key, Run { message, tally: Tally.one(event.time) })
+  @latest.put(message.host, key)
+}
+
+fn Runs.run_to_join(self, message: Message) -> (RunKey, Run)? {
+  key = try @latest.get(message.host)
+  run = try @rows.get(key)
+  if run.message == message { (key, run) } else { none }
+}
