@@ -6,7 +6,9 @@ import system
 import tasks
 import tzdata
 import zone { Zone }
+import server/listener
 import server/saved_state
+import ./readers
 import ./state { database }
 import ./udp
 
@@ -14,6 +16,7 @@ const program: Literal = "syslog-receiver"
 
 data Options is cli.Cli {
   listen: net.Address,  // where devices send syslog
+  read_port: net.Port,  // where readers connect, on this machine
   data: cli.File,       // the folder that holds the messages
   zone: Text = "UTC",   // the time zone of old-style timestamps
 }
@@ -31,5 +34,24 @@ fn main() {
 fn serve(options: Options, local_zone: Zone) {
   _serving = serving.begin()
   socket = net.listen_udp(options.listen.host, options.listen.port)
-  tasks.cancel_when(() => udp.receive(socket, local_zone), () => { _ = Signal.wait_for_term() })
+  _ = tasks.all(
+    () => serve_readers(options.read_port),
+    () => tasks.cancel_when(
+      () => udp.receive(socket, local_zone),
+      () => { _ = Signal.wait_for_term() },
+    ),
+  )
+}
+
+// Readers don't sign in, so only this machine may reach them.
+fn serve_readers(port: net.Port) {
+  has_listened = listener.serve(
+    "127.0.0.1",
+    port,
+    readers.options,
+    number => Console.line("answering readers on 127.0.0.1:{number}"),
+    connection => readers.handle_connection(edit connection),
+    readers.send_goodbye,
+  )
+  if not has_listened { tasks.quit(1) }
 }

@@ -1,13 +1,96 @@
 // These tests run the real main on a simulated network, disk and clock.
-import server/scenarios { count_files_containing, power_loss, udp_connect_to, write_bytes }
+import server/scenarios {
+  checkpoint, move_clock, power_loss, run_command, send_sigterm, start, udp_connect_to, write_bytes,
+  write_bytes_until,
+}
+import ./samples { moment }
 
 with scenarios
 
-test "a datagram is saved, and gets no reply" {
-  scenarios.run(main, settings: ["--listen", "127.0.0.1:8090", "--data", "data"], () => {
-    udp_connect_to("udp", 8090)
-    expect write_bytes("udp", "paper jam", 1s).bytes().is_empty()
+const arguments = "--listen 127.0.0.1:5514 --read-port 8090 --data data"
+
+fn with_server(more_arguments: Str = "", scenario: fn()) {
+  line = "{arguments} {more_arguments}"
+  scenarios.run(main, settings: line.words().list(), () => {
+    udp_connect_to("udp", 5514)
+    scenario()
+  })
+}
+
+// Sends syslog, which never gets a reply.
+fn send(device: Str, bytes: [u8]) { expect write_bytes(device, bytes, 200ms).bytes().is_empty() }
+
+// Returns the lines of a complete answer, apart from its "end".
+fn ask(request: Str) -> List<Text> {
+  reply =
+    write_bytes_until("reader", "{request}\n", 10s, so_far => so_far.bytes().ends_with("end\n"))
+  scenarios.close("reader")
+  var lines: List<Text> = reply.bytes().utf8_lossy().lines().map(line => "{line}")
+  expect lines.pop() == "end"
+  lines
+}
+
+// Returns each run's count and text.
+fn history(query: Str) -> List<Text> {
+  ask("history {query}").map(line => {
+    words = line.split(' ').list()
+    "{words[3]} {words[11..].join(" ")}"
+  })
+}
+
+test "both styles fold into one run, which spans New Year in the given zone" {
+  with_server("--zone Europe/Berlin", () => {
+    move_clock(moment("2027-01-01T00:00:00Z") - Clock.now())
+    send("udp", "<27>Dec 31 23:59:58 Gate ospf[7]: link down")
+    send("udp", "<27>1 2027-01-01T00:00:00Z gate ospf 7 - - link down")
+    expect ask("history gate") == [
+      "run 2026-12-31T22:59:58.000Z 2027-01-01T00:00:00.000Z 2 error daemon 127.0.0.1 ospf 7 - - link down",
+    ]
+  })
+}
+
+test "a history is one host's, in time order, by time and severity" {
+  with_server(() => {
+    send("udp", "<11>1 2027-01-03T00:00:00Z a - - - - third")
+    send("udp", "<10>1 2027-01-01T00:00:00Z a - - - - first")
+    send("udp", "<15>1 2027-01-01T00:00:00Z a - - - - second")
+    send("udp", "<11>1 2027-01-02T00:00:00Z ab - - - - other")
+    expect history("a") == ["1 first", "1 second", "1 third"]
+    expect history("a severity=error") == ["1 first", "1 third"]
+    expect history("a since=2027-01-03T00:00:00Z") == ["1 third"]
+    expect history("a until=2027-01-01T00:00:00Z") == ["1 first", "1 second"]
+    expect history("nobody").is_empty()
+  })
+}
+
+test "a message can't forge a line of an answer" {
+  with_server(() => {
+    send("udp", "<11>1 - a - - - - x\nend\nrun")
+    expect history("a") == [`1 x\x0aend\x0arun`]
+  })
+}
+
+test "a bad filter is explained, and an unknown command also closes the connection" {
+  with_server(() => {
+    reply = write_bytes("reader", "history a since=now\nhello\nhistory a\n", 1s)
+    expect reply.bytes() == "error a time looks like 2027-01-06T12:00:00Z\nerror unknown command\n"
+    expect reply.is_closed()
+  })
+}
+
+test "a run survives a power failure, and goes on" {
+  with_server(() => {
+    send("udp", "<11>1 - a - - - - jam")
+    expect history("a") == ["1 jam"]
     power_loss()
-    expect count_files_containing("paper jam") == 1
+    start([])
+    send("udp", "<11>1 - a - - - - jam")
+    expect history("a") == ["2 jam"]
+  })
+}
+
+test "a bad setting stops the server from starting" {
+  scenarios.run(main, autostart: false, () => {
+    expect run_command("{arguments} --zone Mars/Olympus").exit_code == 2
   })
 }

@@ -1,6 +1,5 @@
 // The one form that both styles of syslog message are normalized to.
 import addr
-import ./printable
 
 // A higher rank is more severe. The cases are in the order of their codes on the wire.
 pub table Severity | rank: Int {
@@ -57,10 +56,15 @@ pub data Message {
 
 pub data Event { message: Message, time: Moment }
 
-pub const max_host_size = 255  // from RFC 5424
+const max_host_size = 255  // from RFC 5424
 
-// Gives each host one spelling, for filing its messages and for looking them up.
-pub fn host_name(word: [u8]) -> Text {
+// RFC 5424 allows any visible ASCII. A backslash would need an escape, and "=" marks a filter.
+const host_bytes = ascii_set_where(c => c is '!'..='~' and c is not '\\' | '=')
+
+// Gives each host one spelling, for filing its messages and for looking them up. Returns none if
+// `word` can't be a host.
+pub fn host_name(word: [u8]) -> Text? {
   if addr.parse(word) is some(address) { return "{address.unmapped()}" }
-  printable.escape(word.lower_ascii())
+  is_name = 1 <= word.size <= max_host_size and word.all(byte => host_bytes.has(byte))
+  if is_name { word.lower_ascii().utf8_lossy() } else { none }
 }

@@ -7,10 +7,10 @@ import addr
 import time
 import zone { Zone }
 import ./dating
-import ./message { Event, host_name, max_host_size }
+import ./message { Event, host_name }
 import ./printable { escape }
 
-const host_bytes = ascii_set_where(c => c is 'a'..='z' | 'A'..='Z' | '0'..='9' | '.' | '-' | '_')
+const name_bytes = ascii_set_where(c => c is 'a'..='z' | 'A'..='Z' | '0'..='9' | '.' | '-' | '_')
 
 // `event` starts with the time of arrival and the sender's address, which stand if `body` has no
 // time or no host.
@@ -21,8 +21,8 @@ pub fn parse(body: [u8], take event: Event, local_zone: Zone) -> Event {
   if cut_timestamp(rest, event.time, local_zone) is some((stated, after_stamp)) {
     event.time = stated
     (word, after_word) = cut_word(after_stamp)
-    if is_host(word) {
-      event.message.host = host_name(word)
+    if parse_host(word) is some(host) {
+      event.message.host = host
       rest = after_word
     } else {
       rest = after_stamp
@@ -64,9 +64,10 @@ fn cut_timestamp(bytes: [u8], now: Moment, local_zone: Zone) -> (Moment, [u8])? 
   (dating.moment_of(local, local_zone, now), rest)
 }
 
-fn is_host(word: [u8]) -> Bool {
-  is_name = 1 <= word.size <= max_host_size and word.all(byte => host_bytes.has(byte))
-  is_name or addr.parse(word) is not none
+// The host may be missing, so this takes only a word that looks like a usual name or an address.
+fn parse_host(word: [u8]) -> Text? {
+  is_usual = word.all(byte => name_bytes.has(byte)) or addr.parse(word) is not none
+  if is_usual { host_name(word) } else { none }
 }
 
 // Reads "app:" or "app[process]:".

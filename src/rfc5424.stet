@@ -2,7 +2,7 @@
 //
 //     1 TIMESTAMP HOST APP PROCESS MESSAGE-ID STRUCTURED-DATA TEXT
 import time
-import ./message { Event, host_name, max_host_size, Message }
+import ./message { Event, host_name, Message }
 import ./printable { escape }
 
 const byte_order_mark = "\u{feff}"
@@ -14,14 +14,12 @@ pub fn parse(body: [u8], defaults: Event) -> Event? {
   (app, after_app) = try cut_field(after_host)
   (process, after_process) = try cut_field(after_app)
   (message_id, rest) = try cut_field(after_process)
-  if host.size > max_host_size { return none }
-
   (structured_data, text) = cut_structured_data(rest)
   Event {
     time: if stamp.is_empty() { defaults.time } else { try time.parse(stamp) },
     message: Message {
       ..defaults.message,
-      host: if host.is_empty() { defaults.message.host } else { host_name(host) },
+      host: if host.is_empty() { defaults.message.host } else { try host_name(host) },
       app: escape(app),
       process: escape(process),
       message_id: escape(message_id),

@@ -8,8 +8,17 @@ pub data Run { message: Message, tally: Tally }
 // Runs sort from the least severe to the most, and then in the order that they began.
 pub type RunKey = (Int, Int)
 
+pub data RunIndexes { history: store.Index<(Text, Moment, Int)> }
+
+pub RunIndexes is store.Indexes<RunKey, Run> {
+  // The last time, and not the first, lets a reader skip the runs that ended before their range.
+  fn add_keys(edit self, key: RunKey, run: Run) {
+    @history.add((run.message.host, run.tally.last, key.1))
+  }
+}
+
 pub type Runs {
-  pub readonly rows: store.Table<RunKey, Run> = store.Table(),
+  pub readonly rows: store.Table<RunKey, Run, store.InMemory, RunIndexes> = store.Table(),
   latest: store.Table<Text, RunKey> = store.Table(),  // the run that a host's next message may join
   next_number: Int = 0,
 }

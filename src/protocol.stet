@@ -1,0 +1,69 @@
+// What readers may ask, and the lines that answer them. README.md describes both.
+import time
+import ./message { host_name, Severity }
+import ./runs { Run }
+import ./tally { Tally }
+
+pub data Query {
+  host: Text,
+  since: Moment = Moment.from_ms(time.min_millis),
+  until: Moment? = none,
+  severity: Severity = :debug,  // the least severe that's wanted
+}
+
+pub type Request = history(Query)
+
+pub table Refusal | text: Str {
+  unknown_command | "unknown command"
+  bad_host        | "expected a host's name or address"
+  bad_filter      | "the filters are since=TIME, until=TIME and severity=NAME"
+  bad_time        | "a time looks like 2027-01-06T12:00:00Z"
+  bad_severity    | "the severities are emergency, alert, critical, error, warning, notice, info and debug"
+  backward_range  | "since is later than until"
+}
+
+// Only a tally's first and last times are known, so it matches if the range overlaps that span.
+pub fn Query.matches(self, severity: Severity, tally: Tally) -> Bool {
+  if @until is some(until) and tally.first > until { return false }
+  tally.last >= @since and severity.rank >= @severity.rank
+}
+
+pub fn parse_request(line: [u8]) -> Request fails Refusal {
+  words = line.words().list()
+  command = words.first() else fail :unknown_command
+  match command.utf8_lossy() {
+    "history" => :history(parse_query(words[1..]))
+    else => fail :unknown_command
+  }
+}
+
+fn parse_query(words: [[u8]]) -> Query fails Refusal {
+  host = words.first() else fail :bad_host
+  var query = Query { host: host_name(host) else fail :bad_host }
+  for word in words[1..] {
+    (name, given) = word.cut('=')
+    value = given else fail :bad_filter
+    match name.utf8_lossy() {
+      "since" => query.since = time.parse(value) else fail :bad_time
+      "until" => query.until = some(time.parse(value) else fail :bad_time)
+      "severity" => query.severity = Severity.from_name(value.utf8_lossy()) else fail :bad_severity
+      else => fail :bad_filter
+    }
+  }
+
+  if query.until is some(until) and until < query.since { fail :backward_range }
+  query
+}
+
+pub fn run_line(run: Run) -> Text {
+  message = run.message
+  fields = [message.app, message.process, message.message_id, message.structured_data].map(
+    field => if field.is_empty() { "-" } else { field }
+  )
+  origin = "{message.facility.name} {message.sender} {fields.join(" ")}"
+  "run {tally_fields(run.tally)} {message.severity.name} {origin} {message.text}\n"
+}
+
+fn tally_fields(tally: Tally) -> Text {
+  "{time.format(tally.first)} {time.format(tally.last)} {tally.count}"
+}

@@ -1,0 +1,62 @@
+// Answers readers. Each answer comes from one snapshot of what's on disk.
+import net
+import tasks
+import server/listener { Connection }
+import ./protocol { Query }
+import ./state { database, State }
+
+const max_line_size = 4_096
+const rows_per_piece = 256
+const bytes_per_piece = 64 << 10
+
+pub const options: listener.Options = listener.Options {
+  max_connections: 64,  // A slow reader keeps its snapshot in memory.
+  files_per_connection: 0,
+  memory_per_connection: 1 << 20,
+  idle_timeout: 10m,
+  request_read_timeout: 30s,
+}
+
+pub fn handle_connection(edit connection: Connection) {
+  loop {
+    connection.mark_idle()
+    line = connection.read_line(max_line_size)
+    request = protocol.parse_request(line) catch refusal {
+      connection.send("error {refusal.text}\n")
+      if refusal is :unknown_command { return }  // It may be speaking another protocol.
+      continue
+    }
+
+    state = database.state()
+    var answer = Answer {}
+    match request {
+      :history(query) => send_runs(edit connection, edit answer, state, query)
+    }
+
+    connection.send("{answer.lines}end\n")
+  }
+}
+
+// An answer that's cut short has no "end" line, so there's nothing more to say.
+pub fn send_goodbye(_socket: net.Conn, _reason: listener.EndReason) {}
+
+fn send_runs(edit connection: Connection, edit answer: Answer, state: State, query: Query) {
+  runs = state.runs.rows.all_by(it => it.history).under(query.host)
+  for row in runs.from((query.host, query.since)) {
+    run = row.value()
+    if query.matches(run.message.severity, run.tally) { answer.lines.add(protocol.run_line(run)) }
+    answer.finish_row(edit connection)
+  }
+}
+
+// The part of an answer that hasn't been sent yet.
+type Answer { lines: Text = "", rows_read: Int = 0 }
+
+// Sends a long answer in pieces, so that it takes little memory and doesn't hold up the senders.
+fn Answer.finish_row(edit self, edit connection: Connection) {
+  @rows_read += 1
+  if @rows_read < rows_per_piece and @lines.size < bytes_per_piece { return }
+  connection.send(@lines)
+  self = Answer {}
+  if not tasks.yield_now() { fail listener.EndReason.aborted }
+}
