@@ -8,9 +8,11 @@ import tzdata
 import zone { Zone }
 import server/listener
 import server/saved_state
+import ./inbox { Inbox }
 import ./readers
 import ./state { database }
 import ./udp
+import ./writer
 
 const program: Literal = "syslog-receiver"
 
@@ -24,6 +26,7 @@ data Options is cli.Cli {
 fn main() {
   system.private_file_modes()  // so that this machine's other users can't read what it saves
   options = cli.read<Options>(program)
+  if net.is_socket(options.listen.host) { fail cli.invalid(program, "--listen must be HOST:PORT") }
   local_zone = tzdata.load(options.zone)
     else fail cli.invalid(program, "--zone must be a name such as Europe/Berlin")
   with saved_state.Store = database.open_in(options.data.path()) {
@@ -34,13 +37,16 @@ fn main() {
 fn serve(options: Options, local_zone: Zone) {
   _serving = serving.begin()
   socket = net.listen_udp(options.listen.host, options.listen.port)
-  _ = tasks.all(
-    () => serve_readers(options.read_port),
-    () => tasks.cancel_when(
-      () => udp.receive(socket, local_zone),
-      () => { _ = Signal.wait_for_term() },
-    ),
-  )
+  with Inbox = inbox.new() {
+    _ = tasks.all(writer.run, () => {
+      _ = tasks.all(() => serve_readers(options.read_port), () => serve_udp(socket, local_zone))
+      Inbox.close()  // The writer saves what's left, and then ends.
+    })
+  }
+}
+
+fn serve_udp(socket: net.Socket, local_zone: Zone) {
+  tasks.cancel_when(() => udp.receive(socket, local_zone), () => { _ = Signal.wait_for_term() })
 }
 
 // Readers don't sign in, so only this machine may reach them.

@@ -1,7 +1,7 @@
 // These tests run the real main on a simulated network, disk and clock.
 import server/scenarios {
-  checkpoint, move_clock, power_loss, run_command, send_sigterm, start, udp_connect_to, write_bytes,
-  write_bytes_until,
+  checkpoint, move_clock, power_loss, run_command, send_sigterm, set_disk_fault, wait, start,
+  udp_connect_to, write_bytes, write_bytes_until,
 }
 import ./samples { moment }
 
@@ -86,6 +86,59 @@ test "a run survives a power failure, and goes on" {
     start([])
     send("udp", "<11>1 - a - - - - jam")
     expect history("a") == ["2 jam"]
+  })
+}
+
+test "messages wait for a full disk, and are then saved once" {
+  with_server(() => {
+    set_disk_fault(:full)
+    for _ in 0..3 { send("udp", "<11>1 - a - - - - jam") }
+    expect history("a").is_empty()
+
+    set_disk_fault(:ok)
+    wait(30s)
+    expect history("a") == ["3 jam"]
+  })
+}
+
+test "a shutdown saves what has arrived" {
+  with_server(() => {
+    set_disk_fault(:slow(2s))
+    for _ in 0..3 { send("udp", "<11>1 - a - - - - jam") }
+    since = checkpoint()
+    send_sigterm()
+    expect since.exit_codes() == [0]
+
+    set_disk_fault(:ok)
+    start([])
+    expect history("a") == ["3 jam"]
+  })
+}
+
+test "a shutdown that can't save says so" {
+  with_server(() => {
+    set_disk_fault(:full)
+    send("udp", "<11>1 - a - - - - jam")
+    since = checkpoint()
+    send_sigterm()
+    expect since.exit_codes() == [1] and since.was_logged("can't save messages")
+  })
+}
+
+test "whatever fails, what a reader saw is kept, and nothing is counted twice" {
+  with_server(() => {
+    send("udp", "<11>1 - a - - - - jam")
+    expect history("a") == ["1 jam"]
+
+    // A late copy of a datagram is left out, since no receiver could tell it from a real repeat.
+    seen = simulate(except: [:late_request], () => {
+      send("udp", "<11>1 - a - - - - fire")
+      write_bytes("watcher", "history a\n", 1s).bytes()
+    })
+
+    wait(30s)
+    kept = history("a")
+    expect kept == ["1 jam", "1 fire"] or (kept == ["1 jam"] and not seen.contains("fire"))
   })
 }
 

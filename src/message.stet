@@ -54,6 +54,17 @@ pub data Message {
   text: Text = "",
 }
 
+// Covers a run's key, its tally and the store's own bytes around each field.
+const run_overhead = 192
+
+// The most that a run of this message takes in the store's file. Its host is there twice.
+pub fn Message.stored_size(self) -> Int {
+  claim result > 0
+
+  header = 2 * @host.size + @sender.size + @app.size + @process.size + @message_id.size
+  run_overhead + header + @structured_data.size + @text.size
+}
+
 pub data Event { message: Message, time: Moment }
 
 const max_host_size = 255  // from RFC 5424

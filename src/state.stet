@@ -4,7 +4,7 @@ import server/store
 import ./message { Event }
 import ./runs { Runs }
 
-pub type State { pub readonly runs: Runs = Runs() }
+pub type State { pub readonly runs: Runs = Runs(), pub readonly received: Int = 0 }
 
 pub State is store.Tables
 
@@ -14,4 +14,10 @@ pub State is saved_state.Stored {
   fn rules(_before: State, _after: State, edit _tx: saved_state.Tx) {}
 }
 
-pub fn State.record(edit self, event: Event) { @runs.add(event) }
+// `position` is the number of messages that came before the batch. A save that reported a failure
+// may have happened all the same, and this keeps the next try from counting its messages again.
+pub fn State.record(edit self, position: Int, batch: [Event]) {
+  if position != @received { return }
+  for event in batch { @runs.add(event) }
+  @received += batch.size
+}

@@ -2,26 +2,28 @@
 import error
 import net
 import zone { Zone }
-import server/rules
+import ./inbox { Inbox }
 import ./normalize { Arrival }
-import ./state { database }
 
 const max_datagram_size = 65_536
 
 // Receives until the task is canceled.
 pub fn receive(socket: net.Socket, local_zone: Zone) {
-  loop {
-    var datagram = List<u8>()
+  var datagram = List<u8>()
+  datagram.reserve(2 * max_datagram_size)  // Spare capacity makes a receive faster.
+  while inbox.wait_for_room() {
+    datagram.clear()
     match Udp.receive(socket, edit datagram, max_datagram_size) {
-      :ok(_, peer) => {
-        endpoint = peer.endpoint() else fail error.other("the UDP socket has no IP address")
-        arrival = Arrival { sender: "{endpoint.address.unmapped()}", time: Clock.now() }
-        event = normalize.event_of(datagram, arrival, local_zone) else continue
-        database.change(rules.no_caller(), (state, _) => state.record(event))
-      }
+      :ok(_, peer) => accept(datagram, peer, local_zone)
       :refused | :timed_out => {}
       :canceled => return
       :closed | :malformed => fail error.other("the UDP socket failed")
     }
   }
+}
+
+fn accept(datagram: [u8], peer: net.Peer, local_zone: Zone) {
+  endpoint = peer.endpoint() else panic("main refuses a Unix socket")
+  arrival = Arrival { sender: "{endpoint.address.unmapped()}", time: Clock.now() }
+  if normalize.event_of(datagram, arrival, local_zone) is some(event) { Inbox.put(event) }
 }

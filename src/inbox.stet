@@ -1,0 +1,56 @@
+// The messages that have arrived and aren't saved yet. It's bounded in bytes, since one message
+// can be a thousand times the size of another.
+import tasks
+import ./message { Event }
+
+const max_waiting_bytes = 32 << 20
+const max_batch_bytes = 256 << 10
+
+pub shared port Inbox = Waiting { put, take_batch, close, has_room, has_events, is_closed }
+
+pub type Waiting { events: Deque<Event> = Deque(), bytes: Int = 0, closed: Bool = false }
+
+pub fn new() -> Waiting { Waiting {} }
+
+const filled = tasks.Notify.new()
+const emptied = tasks.Notify.new()
+
+// This never waits or refuses, so a receiver that's canceled can't drop what it has already read.
+// Receivers call `wait_for_room` before they read more.
+pub fn Waiting.put(edit self, take event: Event) {
+  @bytes += event.message.stored_size()
+  @events.push_back(event)
+  filled.wake_all()
+}
+
+pub fn Waiting.take_batch(edit self) -> List<Event> {
+  var batch = List<Event>(), batch_bytes = 0
+  while batch_bytes < max_batch_bytes {
+    event = @events.pop_front() else break
+    batch_bytes += event.message.stored_size()
+    batch.push(event)
+  }
+
+  @bytes -= batch_bytes
+  emptied.wake_all()
+  batch
+}
+
+pub fn Waiting.close(edit self) {
+  @closed = true
+  filled.wake_all()
+}
+
+pub fn Waiting.has_room(self) -> Bool { @bytes < max_waiting_bytes }
+pub fn Waiting.has_events(self) -> Bool { not @events.is_empty() }
+pub fn Waiting.is_closed(self) -> Bool { @closed }
+
+// Returns false if the task was canceled.
+pub fn wait_for_room() -> Bool { emptied.wait_until(() => Inbox.has_room()) }
+
+// Waits for the oldest events. Returns none once the inbox is empty, and either it's closed or the
+// task is canceled.
+pub fn next_batch() -> List<Event>? {
+  _ = filled.wait_until(() => Inbox.has_events() or Inbox.is_closed())
+  if Inbox.has_events() { Inbox.take_batch() } else { none }
+}
