@@ -11,13 +11,14 @@ import server/saved_state
 import ./inbox { Inbox }
 import ./readers
 import ./state { database }
+import ./tcp
 import ./udp
 import ./writer
 
 const program: Literal = "syslog-receiver"
 
 data Options is cli.Cli {
-  listen: net.Address,  // where devices send syslog
+  listen: net.Address,  // where devices send syslog, by UDP or TCP
   read_port: net.Port,  // where readers connect, on this machine
   data: cli.File,       // the folder that holds the messages
   zone: Text = "UTC",   // the time zone of old-style timestamps
@@ -39,7 +40,11 @@ fn serve(options: Options, local_zone: Zone) {
   socket = net.listen_udp(options.listen.host, options.listen.port)
   with Inbox = inbox.new() {
     _ = tasks.all(writer.run, () => {
-      _ = tasks.all(() => serve_readers(options.read_port), () => serve_udp(socket, local_zone))
+      _ = tasks.all(
+        () => serve_readers(options.read_port),
+        () => serve_tcp(options.listen, local_zone),
+        () => serve_udp(socket, local_zone),
+      )
       Inbox.close()  // The writer saves what's left, and then ends.
     })
   }
@@ -47,6 +52,18 @@ fn serve(options: Options, local_zone: Zone) {
 
 fn serve_udp(socket: net.Socket, local_zone: Zone) {
   tasks.cancel_when(() => udp.receive(socket, local_zone), () => { _ = Signal.wait_for_term() })
+}
+
+fn serve_tcp(address: net.Address, local_zone: Zone) {
+  has_listened = listener.serve(
+    address.host,
+    address.port,
+    tcp.options,
+    port => Console.line("receiving syslog on {address.line_with_port(port)}"),
+    connection => tcp.handle_connection(edit connection, local_zone),
+    tcp.send_goodbye,
+  )
+  if not has_listened { tasks.quit(1) }
 }
 
 // Readers don't sign in, so only this machine may reach them.

@@ -1,7 +1,8 @@
 // These tests run the real main on a simulated network, disk and clock.
+import tasks
 import server/scenarios {
-  checkpoint, move_clock, power_loss, run_command, send_sigterm, set_disk_fault, wait, start,
-  udp_connect_to, write_bytes, write_bytes_until,
+  checkpoint, close, connect_to, move_clock, power_loss, run_command, send_sigterm, set_disk_fault,
+  wait, start, udp_connect_to, write_bytes, write_bytes_until,
 }
 import ./samples { moment }
 
@@ -13,6 +14,7 @@ fn with_server(more_arguments: Str = "", scenario: fn()) {
   line = "{arguments} {more_arguments}"
   scenarios.run(main, settings: line.words().list(), () => {
     udp_connect_to("udp", 5514)
+    connect_to("tcp", 5514)
     scenario()
   })
 }
@@ -24,7 +26,7 @@ fn send(device: Str, bytes: [u8]) { expect write_bytes(device, bytes, 200ms).byt
 fn ask(request: Str) -> List<Text> {
   reply =
     write_bytes_until("reader", "{request}\n", 10s, so_far => so_far.bytes().ends_with("end\n"))
-  scenarios.close("reader")
+  close("reader")
   var lines: List<Text> = reply.bytes().utf8_lossy().lines().map(line => "{line}")
   expect lines.pop() == "end"
   lines
@@ -46,6 +48,48 @@ test "both styles fold into one run, which spans New Year in the given zone" {
     expect ask("history gate") == [
       "run 2026-12-31T22:59:58.000Z 2027-01-01T00:00:00.000Z 2 error daemon 127.0.0.1 ospf 7 - - link down",
     ]
+  })
+}
+
+test "TCP takes both framings, and its messages fold with those from UDP" {
+  with_server(() => {
+    send("tcp", "<11>1 - a - - - - jam\r\n21 <11>1 - a - ")
+    send("tcp", "- - - jam")
+    send("udp", "<11>1 - a - - - - jam")
+    expect history("a") == ["3 jam"]
+  })
+}
+
+test "a device that's silent for a day keeps its connection" {
+  with_server(() => {
+    send("tcp", "<11>1 - a - - - - jam\n")
+    wait(24h, jumps: 10)
+    expect not write_bytes("tcp", "<11>1 - a - - - - jam\n", 1s).is_closed()
+    expect history("a") == ["2 jam"]
+  })
+}
+
+test "a message that stalls is kept as far as it came" {
+  with_server(() => {
+    send("tcp", "<11>1 - a - - - - ja")
+    wait(2m)
+    expect history("a") == [`1 ja\...`]
+  })
+}
+
+test "devices that send at once are all counted, while a reader watches" {
+  with_server(() => {
+    simulate(only: [], () => tasks.each_index(4, i => {
+      if i == 0 {
+        expect history("a").size <= 1
+      } else {
+        connect_to("device-{i}", 5514)
+        send("device-{i}", "<11>1 - a - - - - jam\n<11>1 - own-{i} - - - - up\n".repeat(2))
+      }
+    }))
+
+    expect history("a") == ["6 jam"]
+    for i in 1..4 { expect history("own-{i}") == ["2 up"] }
   })
 }
 

@@ -52,6 +52,7 @@ pub data Message {
   message_id: Text = "",
   structured_data: Text = "",
   text: Text = "",
+  is_truncated: Bool = false,
 }
 
 // Covers a run's key, its tally and the store's own bytes around each field.

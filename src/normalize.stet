@@ -5,13 +5,15 @@ import ./message { Event, Facility, Message, Severity }
 import ./rfc3164
 import ./rfc5424
 
+pub const max_message_size = 65_536  // more than any datagram holds
+
 type Priority = Int where 0 <= it <= 191
 
 const default_priority: Priority = 13  // user.notice, from RFC 3164, 4.3.3
 
 const line_endings = ascii_set("\r\n\0")
 
-pub data Arrival { sender: Text, time: Moment }
+pub data Arrival { sender: Text, time: Moment, is_truncated: Bool = false }
 
 // Returns none only if the frame has nothing in it but line endings.
 pub fn event_of(frame: [u8], arrival: Arrival, local_zone: Zone) -> Event? {
@@ -24,6 +26,7 @@ pub fn event_of(frame: [u8], arrival: Arrival, local_zone: Zone) -> Event? {
       sender: arrival.sender,
       facility: Facility.all[priority / 8],
       severity: Severity.all[priority % 8],
+      is_truncated: arrival.is_truncated,
     },
   }
 

@@ -61,7 +61,8 @@ pub fn run_line(run: Run) -> Text {
     field => if field.is_empty() { "-" } else { field }
   )
   origin = "{message.facility.name} {message.sender} {fields.join(" ")}"
-  "run {tally_fields(run.tally)} {message.severity.name} {origin} {message.text}\n"
+  ending = if message.is_truncated { `\...` } else { "" }
+  "run {tally_fields(run.tally)} {message.severity.name} {origin} {message.text}{ending}\n"
 }
 
 fn tally_fields(tally: Tally) -> Text {

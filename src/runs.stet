@@ -41,6 +41,7 @@ pub fn Runs.add(edit self, event: Event) {
 }
 
 fn Runs.run_to_join(self, message: Message) -> (RunKey, Run)? {
+  if message.is_truncated { return none }  // The parts that were lost may have differed.
   key = try @latest.get(message.host)
   run = try @rows.get(key)
   if run.message == message { (key, run) } else { none }

@@ -35,3 +35,9 @@ test "messages that differ in any field don't fold" {
   )
   expect counts([up, Event { ..up, message: other }]) == [1, 1]
 }
+
+test "truncated messages don't fold" {
+  var cut = event("a", :info, "up")
+  cut.message.is_truncated = true
+  expect counts([cut, cut, event("a", :info, "up")]) == [1, 1, 1]
+}

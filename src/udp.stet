@@ -3,17 +3,15 @@ import error
 import net
 import zone { Zone }
 import ./inbox { Inbox }
-import ./normalize { Arrival }
-
-const max_datagram_size = 65_536
+import ./normalize { Arrival, max_message_size }
 
 // Receives until the task is canceled.
 pub fn receive(socket: net.Socket, local_zone: Zone) {
   var datagram = List<u8>()
-  datagram.reserve(2 * max_datagram_size)  // Spare capacity makes a receive faster.
+  datagram.reserve(2 * max_message_size)  // Spare capacity makes a receive faster.
   while inbox.wait_for_room() {
     datagram.clear()
-    match Udp.receive(socket, edit datagram, max_datagram_size) {
+    match Udp.receive(socket, edit datagram, max_message_size) {
       :ok(_, peer) => accept(datagram, peer, local_zone)
       :refused | :timed_out => {}
       :canceled => return

@@ -1,0 +1,42 @@
+fn describe(frame: Frame) -> Text {
+  "{frame.bytes.utf8_lossy()}{if frame.is_truncated { "…" } else { "" }}"
+}
+
+// Returns the frames of a stream that arrives in pieces of this size, and is then closed.
+fn split(stream: [u8], piece_size: Int) -> List<Text> {
+  var framer = Framer(20), frames = List<Frame>()
+  for piece in stream.chunks(piece_size) { frames.append(framer.feed(piece)) }
+  if not framer.is_between_frames() { frames.push(framer.finish(was_closed: true)) }
+  frames.map(describe)
+}
+
+test "both framings may share a stream, however it's split" {
+  expect split("<1>a\n6 <2>b\nc4 <3>d<4>e\01 <<5>f", each(1..40))
+    == ["<1>a", "<2>b\nc", "<3>d", "<4>e", "<", "<5>f"]
+}
+
+test "a line may begin with a number" {
+  expect split("3 pages left\n0 <1>a\n12: <b>\n", each(1..40))
+    == ["3 pages left", "0 <1>a", "12: <b>"]
+}
+
+test "a long message is truncated, and the next one is whole" {
+  full = "<1>{"x".repeat(17)}"
+  expect split("{full}\n{full}y\n22 {full}\ny<2>b\n", each(1..80))
+    == [full, "{full}…", "{full}…", "<2>b"]
+}
+
+test "a message that's cut off is marked" {
+  expect split("999999999999999 <1>a", 5) == ["<1>a…"]
+
+  var framer = Framer(20)
+  expect framer.feed("<1>a").is_empty()
+  expect describe(framer.finish(was_closed: false)) == "<1>a…"
+}
+
+test "counted messages may hold any bytes" (bodies: List<List<u8>>) {
+  var framer = Framer(1 << 20)
+  messages = bodies.map(body => concat(["<1>", body]))
+  stream = messages.flat_map(message => concat(["{message.size} ", message]))
+  expect framer.feed(stream) == messages.map(bytes => Frame { bytes })
+}
