@@ -8,6 +8,7 @@ import tzdata
 import zone { Zone }
 import server/listener
 import server/saved_state
+import ./budget { Budget }
 import ./inbox { Inbox }
 import ./readers
 import ./state { database }
@@ -21,6 +22,7 @@ data Options is cli.Cli {
   listen: net.Address,  // where devices send syslog, by UDP or TCP
   read_port: net.Port,  // where readers connect, on this machine
   data: cli.File,       // the folder that holds the messages
+  budget: Text = "1G",  // the most disk space that the folder may take
   zone: Text = "UTC",   // the time zone of old-style timestamps
 }
 
@@ -30,23 +32,28 @@ fn main() {
   if net.is_socket(options.listen.host) { fail cli.invalid(program, "--listen must be HOST:PORT") }
   local_zone = tzdata.load(options.zone)
     else fail cli.invalid(program, "--zone must be a name such as Europe/Berlin")
+  disk_budget = budget.parse(options.budget)
+    else fail cli.invalid(program, "--budget must be a size of at least 32M")
   with saved_state.Store = database.open_in(options.data.path()) {
-    database.upkeep().run(() => serve(options, local_zone))
+    database.upkeep().run(() => serve(options, local_zone, disk_budget))
   }
 }
 
-fn serve(options: Options, local_zone: Zone) {
+fn serve(options: Options, local_zone: Zone, disk_budget: Budget) {
   _serving = serving.begin()
   socket = net.listen_udp(options.listen.host, options.listen.port)
   with Inbox = inbox.new() {
-    _ = tasks.all(writer.run, () => {
-      _ = tasks.all(
-        () => serve_readers(options.read_port),
-        () => serve_tcp(options.listen, local_zone),
-        () => serve_udp(socket, local_zone),
-      )
-      Inbox.close()  // The writer saves what's left, and then ends.
-    })
+    _ = tasks.all(
+      () => writer.run(budget.room_in(disk_budget)),
+      () => {
+        _ = tasks.all(
+          () => serve_readers(options.read_port),
+          () => serve_tcp(options.listen, local_zone),
+          () => serve_udp(socket, local_zone),
+        )
+        Inbox.close()  // The writer saves what's left, and then ends.
+      },
+    )
   }
 }
 

@@ -189,5 +189,6 @@ test "whatever fails, what a reader saw is kept, and nothing is counted twice" {
 test "a bad setting stops the server from starting" {
   scenarios.run(main, autostart: false, () => {
     expect run_command("{arguments} --zone Mars/Olympus").exit_code == 2
+    expect run_command("{arguments} --budget 1M").exit_code == 2
   })
 }

@@ -19,6 +19,7 @@ pub RunIndexes is store.Indexes<RunKey, Run> {
 
 pub type Runs {
   pub readonly rows: store.Table<RunKey, Run, store.InMemory, RunIndexes> = store.Table(),
+  pub readonly used_bytes: Int = 0,
   latest: store.Table<Text, RunKey> = store.Table(),  // the run that a host's next message may join
   next_number: Int = 0,
 }
@@ -37,6 +38,7 @@ pub fn Runs.add(edit self, event: Event) {
   key = (message.severity.rank, @next_number)
   @next_number += 1
   @rows.insert(key, Run { message, tally: Tally.one(event.time) })
+  @used_bytes += message.stored_size()
   @latest.put(message.host, key)
 }
 
@@ -45,4 +47,14 @@ fn Runs.run_to_join(self, message: Message) -> (RunKey, Run)? {
   key = try @latest.get(message.host)
   run = try @rows.get(key)
   if run.message == message { (key, run) } else { none }
+}
+
+// Removes and returns the oldest of the least severe runs. There has to be one.
+pub fn Runs.remove_least_severe(edit self) -> Run {
+  key = @rows.all().limit(1).keys().first() else panic("there is no run to remove")
+  run = @rows.get(key) else panic("a walk's key has a row")
+  @rows.remove(key)
+  @used_bytes -= run.message.stored_size()
+  if @latest.get(run.message.host) == key { @latest.remove(run.message.host) }
+  run
 }

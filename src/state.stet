@@ -1,23 +1,54 @@
 // The stored data, and the rules that every change to it has to follow.
 import server/saved_state
 import server/store
-import ./message { Event }
+import ./discards { Discards }
+import ./message { Event, Severity }
 import ./runs { Runs }
 
-pub type State { pub readonly runs: Runs = Runs(), pub readonly received: Int = 0 }
+pub type State {
+  pub readonly runs: Runs = Runs(),
+  pub readonly discards: Discards = Discards(),
+  pub readonly received: Int = 0,
+}
 
 pub State is store.Tables
 
 pub const database = saved_state.Database<State>.new()
 
 pub State is saved_state.Stored {
-  fn rules(_before: State, _after: State, edit _tx: saved_state.Tx) {}
+  fn rules(before: State, after: State, edit tx: saved_state.Tx) {
+    rows = after.runs.rows
+    least_severe_went = rows.all_changes(before.runs.rows, (key, _, run) => {
+      run is not none
+        or Severity.all.all(other => other.rank >= key.0 or rows.count_under(other.rank) == 0)
+    })
+
+    tx.guard_rule("nothing is discarded while something less severe is kept", least_severe_went)
+
+    stored = rows.total_change(before.runs.rows, run => run.tally.count)
+    by_host = after.discards.by_host.total_change(before.discards.by_host, it => it.tally.count)
+    unattributed =
+      after.discards.unattributed.total_change(before.discards.unattributed, it => it.tally.count)
+    adds_up = stored + by_host + unattributed == i128(after.received) - i128(before.received)
+    tx.guard_rule("each message is stored or counted as discarded, once", adds_up)
+  }
 }
+
+// The bytes that each kind of row may take.
+pub data Room { runs: Size, discards: Size }
 
 // `position` is the number of messages that came before the batch. A save that reported a failure
 // may have happened all the same, and this keeps the next try from counting its messages again.
-pub fn State.record(edit self, position: Int, batch: [Event]) {
+pub fn State.record(edit self, position: Int, batch: [Event], room: Room) {
   if position != @received { return }
+
+  // The new messages go in first, so that they compete for room with the old ones.
   for event in batch { @runs.add(event) }
   @received += batch.size
+  @shrink_to(room)
+}
+
+pub fn State.shrink_to(edit self, room: Room) {
+  while @runs.used_bytes > room.runs { @discards.add(@runs.remove_least_severe()) }
+  @discards.shrink_to(room.discards)
 }
