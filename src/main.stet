@@ -11,7 +11,7 @@ import server/saved_state
 import ./budget { Budget }
 import ./inbox { Inbox }
 import ./readers
-import ./state { database }
+import ./state { database, Room }
 import ./tcp
 import ./udp
 import ./writer
@@ -42,12 +42,13 @@ fn main() {
 fn serve(options: Options, local_zone: Zone, disk_budget: Budget) {
   _serving = serving.begin()
   socket = net.listen_udp(options.listen.host, options.listen.port)
+  room = budget.room_in(disk_budget)
   with Inbox = inbox.new() {
     _ = tasks.all(
-      () => writer.run(budget.room_in(disk_budget)),
+      () => writer.run(room),
       () => {
         _ = tasks.all(
-          () => serve_readers(options.read_port),
+          () => serve_readers(options.read_port, room),
           () => serve_tcp(options.listen, local_zone),
           () => serve_udp(socket, local_zone),
         )
@@ -74,13 +75,13 @@ fn serve_tcp(address: net.Address, local_zone: Zone) {
 }
 
 // Readers don't sign in, so only this machine may reach them.
-fn serve_readers(port: net.Port) {
+fn serve_readers(port: net.Port, room: Room) {
   has_listened = listener.serve(
     "127.0.0.1",
     port,
     readers.options,
     number => Console.line("answering readers on 127.0.0.1:{number}"),
-    connection => readers.handle_connection(edit connection),
+    connection => readers.handle_connection(edit connection, room),
     readers.send_goodbye,
   )
   if not has_listened { tasks.quit(1) }

@@ -122,6 +122,30 @@ test "a bad filter is explained, and an unknown command also closes the connecti
   })
 }
 
+// Sends a hundred different messages, of which 97 fit in the smallest budget.
+fn flood(priority: Int, host: Str) {
+  for i in 100..200 {
+    send("tcp", "<{priority}>1 2027-01-01T00:00:00.{i}Z {host} - - - - {"{i}".repeat(20_000)}\n")
+  }
+}
+
+test "a flood of debug messages spares an error, and readers see what was discarded" {
+  with_server("--budget 32M", () => {
+    send("udp", "<11>1 - gate - - - - fire")
+    send("udp", "<15>1 - quiet - - - - hello")
+    flood(15, "chatty")
+    expect history("gate") == ["1 fire"]
+
+    discarded = "discarded 2027-01-01T00:00:00.100Z 2027-01-01T00:00:00.102Z 3 debug"
+    expect ask("discarded chatty") == [discarded]
+    expect ask("history chatty until=2027-01-01T00:00:00.102Z") == [discarded]
+    expect ask("discarded chatty since=2027-01-01T00:00:00.103Z").is_empty()
+    expect ask("discarded chatty severity=info").is_empty()
+    expect ask("hosts") == ["host chatty", "host gate", "host quiet"]
+    expect ask("status") == ["received 102", "runs 98", "bytes 5840874 of 5872026"]
+  })
+}
+
 test "a run survives a power failure, and goes on" {
   with_server(() => {
     send("udp", "<11>1 - a - - - - jam")

@@ -1,7 +1,9 @@
 // What readers may ask, and the lines that answer them. README.md describes both.
 import time
+import ./discards { Discard }
 import ./message { host_name, Severity }
 import ./runs { Run }
+import ./state { Room, State }
 import ./tally { Tally }
 
 pub data Query {
@@ -11,7 +13,7 @@ pub data Query {
   severity: Severity = :debug,  // the least severe that's wanted
 }
 
-pub type Request = history(Query)
+pub type Request = history(Query) | discarded(Query) | hosts | status
 
 pub table Refusal | text: Str {
   unknown_command | "unknown command"
@@ -33,6 +35,9 @@ pub fn parse_request(line: [u8]) -> Request fails Refusal {
   command = words.first() else fail :unknown_command
   match command.utf8_lossy() {
     "history" => :history(parse_query(words[1..]))
+    "discarded" => :discarded(parse_query(words[1..]))
+    "hosts" if words.size == 1 => :hosts
+    "status" if words.size == 1 => :status
     else => fail :unknown_command
   }
 }
@@ -63,6 +68,19 @@ pub fn run_line(run: Run) -> Text {
   origin = "{message.facility.name} {message.sender} {fields.join(" ")}"
   ending = if message.is_truncated { `\...` } else { "" }
   "run {tally_fields(run.tally)} {message.severity.name} {origin} {message.text}{ending}\n"
+}
+
+pub fn discard_line(label: Str, discard: Discard) -> Text {
+  "{label} {tally_fields(discard.tally)} {discard.severity.name}\n"
+}
+
+pub fn status_lines(state: State, room: Room) -> Text {
+  """
+    received {state.received}
+    runs {state.runs.rows.size()}
+    bytes {state.runs.used_bytes} of {room.runs}
+
+    """
 }
 
 fn tally_fields(tally: Tally) -> Text {

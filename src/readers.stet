@@ -2,8 +2,9 @@
 import net
 import tasks
 import server/listener { Connection }
+import ./discards { Discard }
 import ./protocol { Query }
-import ./state { database, State }
+import ./state { database, Room, State }
 
 const max_line_size = 4_096
 const rows_per_piece = 256
@@ -17,7 +18,7 @@ pub const options: listener.Options = listener.Options {
   request_read_timeout: 30s,
 }
 
-pub fn handle_connection(edit connection: Connection) {
+pub fn handle_connection(edit connection: Connection, room: Room) {
   loop {
     connection.mark_idle()
     line = connection.read_line(max_line_size)
@@ -30,7 +31,13 @@ pub fn handle_connection(edit connection: Connection) {
     state = database.state()
     var answer = Answer {}
     match request {
-      :history(query) => send_runs(edit connection, edit answer, state, query)
+      :history(query) => {
+        send_discards(edit connection, edit answer, state, query)  // so that no gap goes unnoticed
+        send_runs(edit connection, edit answer, state, query)
+      }
+      :discarded(query) => send_discards(edit connection, edit answer, state, query)
+      :hosts => send_hosts(edit connection, edit answer, state)
+      :status => answer.lines.add(protocol.status_lines(state, room))
     }
 
     connection.send("{answer.lines}end\n")
@@ -49,8 +56,34 @@ fn send_runs(edit connection: Connection, edit answer: Answer, state: State, que
   }
 }
 
+fn send_discards(edit connection: Connection, edit answer: Answer, state: State, query: Query) {
+  for row in state.discards.unattributed.all() {
+    answer.add_discard("unattributed", row.value(), query)
+  }
+
+  for row in state.discards.by_host.all().under(query.host) {
+    answer.add_discard("discarded", row.value(), query)
+    answer.finish_row(edit connection)
+  }
+}
+
+fn send_hosts(edit connection: Connection, edit answer: Answer, state: State) {
+  var host = ""
+  loop {
+    host = state.host_after(host) else return
+    answer.lines.add("host {host}\n")
+    answer.finish_row(edit connection)
+  }
+}
+
 // The part of an answer that hasn't been sent yet.
 type Answer { lines: Text = "", rows_read: Int = 0 }
+
+fn Answer.add_discard(edit self, label: Str, discard: Discard, query: Query) {
+  if query.matches(discard.severity, discard.tally) {
+    @lines.add(protocol.discard_line(label, discard))
+  }
+}
 
 // Sends a long answer in pieces, so that it takes little memory and doesn't hold up the senders.
 fn Answer.finish_row(edit self, edit connection: Connection) {

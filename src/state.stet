@@ -52,3 +52,10 @@ pub fn State.shrink_to(edit self, room: Room) {
   while @runs.used_bytes > room.runs { @discards.add(@runs.remove_least_severe()) }
   @discards.shrink_to(room.discards)
 }
+
+// Returns the next host in alphabetical order that has a run or a record of discards.
+pub fn State.host_after(self, host: Str) -> Text? {
+  with_runs = @runs.rows.all_by(it => it.history).after(host).limit(1).map(row => row.walk_key().0)
+  with_discards = @discards.by_host.all().after(host).limit(1).map(row => row.key().0)
+  (with_runs + with_discards).min()
+}
