@@ -1,4 +1,9 @@
 // Divides up the disk budget.
+//
+// The store appends each change to a journal, and now and then rewrites that as a second file with
+// just the rows that are left. Both files are on disk meanwhile, and in the worst case they're the
+// same size. So the journal may grow to two fifths of the budget, and the rows to half of that. The
+// last fifth covers the batch that takes the journal over its limit.
 import settings
 import ./state { Room }
 
@@ -7,11 +12,16 @@ pub type Budget = Size where it >= 32 << 20
 
 pub fn parse(text: Str) -> Budget? { Budget.of(try settings.SizeBase.binary.parse_size(text)) }
 
-// The rows get a fifth. The store needs the rest for its journal, and to rewrite that.
 pub fn room_in(budget: Budget) -> Room {
   rows = budget / 5
   Room { runs: rows - rows / 8, discards: rows / 8 }
 }
+
+pub fn max_journal_size(budget: Budget) -> Size { budget / 5 * 2 }
+
+// The store holds its rows in memory too, and refuses even an error once memory is short. This
+// allows for rows at twice their stored size, an older snapshot of them, and a full inbox.
+pub fn memory_needed(budget: Budget) -> Int { budget + (128 << 20) }
 
 expect parse("32M") == 32 << 20
 expect parse("31M") is none

@@ -1,6 +1,7 @@
 // A central syslog receiver. README.md says how to run it.
 import cli
 import net
+import runtime
 import serving
 import system
 import tasks
@@ -34,6 +35,13 @@ fn main() {
     else fail cli.invalid(program, "--zone must be a name such as Europe/Berlin")
   disk_budget = budget.parse(options.budget)
     else fail cli.invalid(program, "--budget must be a size of at least 32M")
+  if runtime.read(:memory_limit) is some(memory) and memory < budget.memory_needed(disk_budget) {
+    fail cli.invalid(
+      program,
+      "this --budget needs {budget.memory_needed(disk_budget) >> 20} MiB of memory",
+    )
+  }
+
   with saved_state.Store = database.open_in(options.data.path()) {
     database.upkeep().run(() => serve(options, local_zone, disk_budget))
   }
@@ -45,7 +53,7 @@ fn serve(options: Options, local_zone: Zone, disk_budget: Budget) {
   room = budget.room_in(disk_budget)
   with Inbox = inbox.new() {
     _ = tasks.all(
-      () => writer.run(room),
+      () => writer.run(options.data.path(), disk_budget),
       () => {
         _ = tasks.all(
           () => serve_readers(options.read_port, room),

@@ -146,6 +146,24 @@ test "a flood of debug messages spares an error, and readers see what was discar
   })
 }
 
+test "a smaller budget takes effect at the next start, least severe first" {
+  scenarios.run(main, autostart: false, () => {
+    start("{arguments} --budget 64M".words().map(word => "{word}"))
+    connect_to("tcp", 5514)
+    flood(11, "gate")
+    send("tcp", "<15>1 2027-01-02T00:00:00Z gate - - - - hello\n")
+    expect ask("discarded gate").is_empty()
+
+    send_sigterm()
+    start("{arguments} --budget 32M".words().map(word => "{word}"))
+    wait(1s)
+    expect ask("discarded gate") == [
+      "discarded 2027-01-01T00:00:00.100Z 2027-01-01T00:00:00.102Z 3 error",
+      "discarded 2027-01-02T00:00:00.000Z 2027-01-02T00:00:00.000Z 1 debug",
+    ]
+  })
+}
+
 test "a run survives a power failure, and goes on" {
   with_server(() => {
     send("udp", "<11>1 - a - - - - jam")

@@ -48,6 +48,10 @@ pub fn State.record(edit self, position: Int, batch: [Event], room: Room) {
   @shrink_to(room)
 }
 
+pub fn State.fits_in(self, room: Room) -> Bool {
+  @runs.used_bytes <= room.runs and @discards.used_bytes <= room.discards
+}
+
 pub fn State.shrink_to(edit self, room: Room) {
   while @runs.used_bytes > room.runs { @discards.add(@runs.remove_least_severe()) }
   @discards.shrink_to(room.discards)

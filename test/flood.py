@@ -1,0 +1,105 @@
+#!/usr/bin/env python3
+"""Floods the built server far past its budget, and checks the real size of its folder.
+
+PROGRAM is the server, and PORT and the port after it are free. BUDGET_MB tries a larger budget.
+"""
+import contextlib
+import os
+import socket
+import subprocess
+import threading
+import time
+
+PROGRAM, PORT = os.environ["PROGRAM"], int(os.environ["PORT"])
+BUDGET = int(os.environ.get("BUDGET_MB", 32)) << 20
+LEAST_MEMORY = BUDGET + (128 << 20)
+SYSLOG, READERS = ("127.0.0.1", PORT), ("127.0.0.1", PORT + 1)
+
+
+def start(folder, memory):
+    arguments = f"--listen 127.0.0.1:{PORT} --read-port {PORT + 1} --data {folder} --budget {BUDGET}"
+    return subprocess.Popen(
+        [PROGRAM, *arguments.split()],
+        stdout=subprocess.PIPE,
+        env={"STET_MEMORY": str(memory), "BACKUP_SENT": "none"},
+    )
+
+
+@contextlib.contextmanager
+def running(folder):
+    server = start(folder, LEAST_MEMORY)
+    try:
+        assert server.stdout.readline() and server.stdout.readline(), "the server didn't start"
+        yield server
+    finally:
+        server.kill()
+        server.wait()
+
+
+def ask(request):
+    """Returns the words of each line of the answer."""
+    with socket.create_connection(READERS, timeout=60) as connection:
+        connection.sendall(request.encode() + b"\n")
+        lines = []
+        for line in connection.makefile("rb"):
+            if line == b"end\n":
+                return lines
+            lines.append(line.decode().split())
+    raise AssertionError(f"the answer to {request} was cut short")
+
+
+def wait_until_saved(count):
+    deadline = time.monotonic() + 120
+    while (received := int(ask("status")[0][1])) != count:
+        assert time.monotonic() < deadline, f"{received} of {count} messages were saved"
+        time.sleep(0.05)
+
+
+@contextlib.contextmanager
+def within_budget(folder):
+    sizes, is_done = [], threading.Event()
+
+    def watch():
+        while not is_done.wait(0.001):
+            with contextlib.suppress(FileNotFoundError):
+                sizes.append(sum(entry.stat().st_size for entry in os.scandir(folder)))
+
+    threading.Thread(target=watch, daemon=True).start()
+    began = time.monotonic()
+    yield
+    is_done.set()
+    print(f"{folder}: {max(sizes) / BUDGET:.0%} of the budget, {time.monotonic() - began:.1f} s")
+    assert max(sizes) <= BUDGET
+
+
+def check_flood(folder, count, debug_message):
+    with running(folder), within_budget(folder):
+        with socket.socket(type=socket.SOCK_DGRAM) as device:
+            device.sendto(b"<11>1 - gate - - - - fire", SYSLOG)
+        wait_until_saved(1)
+        with socket.create_connection(SYSLOG) as device, device.makefile("wb") as stream:
+            stream.writelines(debug_message(i) + b"\n" for i in range(count))
+        wait_until_saved(1 + count)
+
+    # The server was killed. The error has survived, and every debug message is accounted for.
+    with running(folder) as server:
+        assert [line[-1] for line in ask("history gate severity=error")] == ["fire"]
+        counted = sum(int(line[3]) for line in ask("discarded nobody"))
+        for _, host in ask("hosts"):
+            lines = ask(f"history {host}")
+            counted += sum(int(line[3]) for line in lines if line[0] != "unattributed")
+        assert counted == 1 + count, f"{counted} of {1 + count} messages are accounted for"
+        server.terminate()
+        assert server.wait(30) == 0
+
+
+def largest(i, filler):
+    return (b"<15>1 - chatty - - - - %d" % i).ljust(65_536, filler)
+
+
+assert start("unused", LEAST_MEMORY // 2).wait(30) == 2, "a budget too large for memory was taken"
+check_flood("smallest", BUDGET // 100, lambda i: b"<191>%d" % i)
+check_flood("largest", BUDGET // 30_000, lambda i: largest(i, b"x"))
+check_flood("escaped", BUDGET // 100_000, lambda i: largest(i, b"\xfb"))
+check_flood("repeated", BUDGET // 10_000, lambda i: largest(0, b"x"))
+check_flood("many-hosts", BUDGET // 500, lambda i: b"<191>1 - %0255d - - - - x" % i)
