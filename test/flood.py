@@ -93,11 +93,32 @@ def check_flood(folder, count, debug_message):
         assert server.wait(30) == 0
 
 
+def check_crowd(folder):
+    with running(folder) as server:
+        with socket.socket(type=socket.SOCK_DGRAM) as device:
+            device.sendto(b"<11>1 - big - - - - ".ljust(65_507, b"x"), SYSLOG)
+        devices = [socket.create_connection(SYSLOG) for _ in range(200)]
+        for device in devices:
+            device.sendall(b"<11>1 - gate - - - - jam\n")
+        wait_until_saved(201)
+
+        # These have arrived by the time of the signal, but most haven't been read.
+        for device in devices:
+            device.sendall(b"<11>1 - gate - - - - jam\n" * 999)
+        server.terminate()
+        assert server.wait(30) == 0
+
+    with running(folder):
+        assert [line[3] for line in ask("history gate")] == ["200000"]
+        assert [len(line[-1]) for line in ask("history big")] == [65_487]
+
+
 def largest(i, filler):
     return (b"<15>1 - chatty - - - - %d" % i).ljust(65_536, filler)
 
 
 assert start("unused", LEAST_MEMORY // 2).wait(30) == 2, "a budget too large for memory was taken"
+check_crowd("crowd")
 check_flood("smallest", BUDGET // 100, lambda i: b"<191>%d" % i)
 check_flood("largest", BUDGET // 30_000, lambda i: largest(i, b"x"))
 check_flood("escaped", BUDGET // 100_000, lambda i: largest(i, b"\xfb"))
