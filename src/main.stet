@@ -27,38 +27,51 @@ data Options is cli.Cli {
   zone: Text = "UTC",   // the time zone of old-style timestamps
 }
 
+// The options, once they've been checked.
+data Config {
+  listen: net.Address,
+  read_port: net.Port,
+  folder: Path,
+  disk_budget: Budget,
+  local_zone: Zone,
+}
+
 fn main() {
   system.private_file_modes()  // so that this machine's other users can't read what it saves
+  config = read_config()
+  with saved_state.Store = database.open_in(config.folder) {
+    database.upkeep().run(() => serve(config))
+  }
+}
+
+fn read_config() -> Config {
   options = cli.read<Options>(program)
   if net.is_socket(options.listen.host) { fail cli.invalid(program, "--listen must be HOST:PORT") }
   local_zone = tzdata.load(options.zone)
     else fail cli.invalid(program, "--zone must be a name such as Europe/Berlin")
   disk_budget = budget.parse(options.budget)
     else fail cli.invalid(program, "--budget must be a size of at least 32M")
-  if runtime.read(:memory_limit) is some(memory) and memory < budget.memory_needed(disk_budget) {
-    fail cli.invalid(
-      program,
-      "this --budget needs {budget.memory_needed(disk_budget) >> 20} MiB of memory",
-    )
+
+  memory_needed = budget.memory_needed(disk_budget)
+  if runtime.read(:memory_limit) is some(memory) and memory < memory_needed {
+    fail cli.invalid(program, "this --budget needs {memory_needed.ceil_div(1 << 20)} MiB of memory")
   }
 
-  with saved_state.Store = database.open_in(options.data.path()) {
-    database.upkeep().run(() => serve(options, local_zone, disk_budget))
-  }
+  folder = options.data.path()
+  Config { listen: options.listen, read_port: options.read_port, folder, disk_budget, local_zone }
 }
 
-fn serve(options: Options, local_zone: Zone, disk_budget: Budget) {
+fn serve(config: Config) {
   _serving = serving.begin()
-  socket = net.listen_udp(options.listen.host, options.listen.port)
-  room = budget.room_in(disk_budget)
+  socket = net.listen_udp(config.listen.host, config.listen.port)
   with Inbox = inbox.new() {
     _ = tasks.all(
-      () => writer.run(options.data.path(), disk_budget),
+      () => writer.run(config.folder, config.disk_budget),
       () => {
         _ = tasks.all(
-          () => serve_readers(options.read_port, room),
-          () => serve_tcp(options.listen, local_zone),
-          () => serve_udp(socket, local_zone),
+          () => serve_readers(config.read_port, budget.room_in(config.disk_budget)),
+          () => serve_tcp(config.listen, config.local_zone),
+          () => serve_udp(socket, config.local_zone),
         )
         Inbox.close()  // The writer saves what's left, and then ends.
       },
