@@ -38,7 +38,13 @@ pub fn Discards.new() -> Discards { Discards {} }
 // The most that a row takes in the store's file, apart from its host.
 const row_overhead = 96
 
+pub spec fn Discards.message_count(self) -> Int {
+  @by_host.sum(discard => discard.tally.count) + @unattributed.sum(discard => discard.tally.count)
+}
+
 pub fn Discards.add(edit self, run: Run) {
+  claim @message_count() == (old self).message_count() + run.tally.count
+
   severity = run.message.severity
   key = (run.message.host, time.date(run.tally.last), severity.rank)
   earlier = @by_host.get(key)
@@ -48,6 +54,9 @@ pub fn Discards.add(edit self, run: Run) {
 }
 
 pub fn Discards.shrink_to(edit self, max_bytes: Size) {
+  claim @message_count() == (old self).message_count()
+  claim @used_bytes <= max_bytes
+
   while @used_bytes > max_bytes { @forget_stalest_host() }
 }
 

@@ -13,6 +13,12 @@ pub table Severity | rank: Int {
   debug            | 0
 }
 
+claim every a: Severity {
+  every b: Severity { (a.rank > b.rank) == (Int(a) < Int(b)) }
+}
+
+claim Severity.error.rank > Severity.debug.rank
+
 // The cases are in the order of their codes on the wire.
 pub type Facility =
   | kern

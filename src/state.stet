@@ -3,7 +3,7 @@ import server/saved_state
 import server/store
 import ./discards { Discards }
 import ./message { Event, Severity }
-import ./runs { Runs }
+import ./runs { RunKey, Runs }
 
 pub type State {
   pub readonly runs: Runs = Runs(),
@@ -14,6 +14,13 @@ pub type State {
 pub State is store.Tables
 
 pub const database = saved_state.Database<State>.new()
+
+// Every message that was received is either stored or counted as discarded.
+spec fn State.is_valid(self) -> Bool {
+  @runs.is_valid() and @runs.message_count() + @discards.message_count() == @received
+}
+
+pub proof fn new_state_is_valid() { claim State {}.is_valid() }
 
 pub State is saved_state.Stored {
   fn rules(before: State, after: State, edit tx: saved_state.Tx) {
@@ -31,6 +38,10 @@ pub State is saved_state.Stored {
       after.discards.unattributed.total_change(before.discards.unattributed, it => it.tally.count)
     adds_up = stored + by_host + unattributed == i128(after.received) - i128(before.received)
     tx.guard_rule("each message is stored or counted as discarded, once", adds_up)
+
+    if not tx.skips_proof {
+      proved require if before.is_valid() { after.is_valid() }
+    }
   }
 }
 
@@ -40,6 +51,13 @@ pub data Room { runs: Size, discards: Size }
 // `position` is the number of messages that came before the batch. A save that reported a failure
 // may have happened all the same, and this keeps the next try from counting its messages again.
 pub fn State.record(edit self, position: Int, batch: [Event], room: Room) {
+  claim if (old self).is_valid() { @is_valid() }
+  claim if position == old @received {
+    @received == position + batch.size and @fits_in(room)
+  } else {
+    identical(self, old self)
+  }
+
   if position != @received { return }
 
   // The new messages go in first, so that they compete for room with the old ones.
@@ -53,6 +71,19 @@ pub fn State.fits_in(self, room: Room) -> Bool {
 }
 
 pub fn State.shrink_to(edit self, room: Room) {
+  claim if (old self).is_valid() { @is_valid() }
+  claim @fits_in(room)
+  claim if (old self).fits_in(room) { identical(@runs, old @runs) }
+
+  // No error is discarded while a debug message remains stored, and so on for every severity.
+  claim if (old self).is_valid() {
+    every key: RunKey {
+      if (old @runs).rows.row(key) is some(run) and @runs.rows.row(key) != run {
+        @runs.has_nothing_below(run.message.severity)
+      }
+    }
+  }
+
   while @runs.used_bytes > room.runs { @discards.add(@runs.remove_least_severe()) }
   @discards.shrink_to(room.discards)
 }
