@@ -3,7 +3,13 @@
 import tasks
 import ./message { Event }
 
-const max_waiting_bytes = 32 << 20
+// A TCP sender can be made to wait, but a datagram that isn't read in time is lost. So most of the
+// inbox is kept for datagrams.
+pub table Transport | max_waiting_bytes: Int {
+  tcp               | 4 << 20
+  udp               | 32 << 20
+}
+
 const max_batch_bytes = 256 << 10
 
 pub shared port Inbox = Waiting { put, take_batch, close, has_room, has_events, is_closed }
@@ -41,12 +47,14 @@ pub fn Waiting.close(edit self) {
   filled.wake_all()
 }
 
-pub fn Waiting.has_room(self) -> Bool { @bytes < max_waiting_bytes }
+pub fn Waiting.has_room(self, transport: Transport) -> Bool { @bytes < transport.max_waiting_bytes }
 pub fn Waiting.has_events(self) -> Bool { not @events.is_empty() }
 pub fn Waiting.is_closed(self) -> Bool { @closed }
 
 // Returns false if the task was canceled.
-pub fn wait_for_room() -> Bool { emptied.wait_until(() => Inbox.has_room()) }
+pub fn wait_for_room(transport: Transport) -> Bool {
+  emptied.wait_until(() => Inbox.has_room(transport))
+}
 
 // Waits for the oldest events. Returns none once the inbox is empty, and either it's closed or the
 // task is canceled.

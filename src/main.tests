@@ -225,6 +225,9 @@ test "whatever fails, what a reader saw is kept, and nothing is counted twice" {
     wait(30s)
     kept = history("a")
     expect kept == ["1 jam", "1 fire"] or (kept == ["1 jam"] and not seen.contains("fire"))
+
+    send("tcp", "<11>1 - b - - - - recovered\n")
+    expect history("b") == ["1 recovered"]
   })
 }
 

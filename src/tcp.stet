@@ -36,7 +36,7 @@ pub fn send_goodbye(_socket: net.Conn, _reason: listener.EndReason) {}
 
 // While the inbox is full this reads nothing, which slows the sender down.
 fn read_more(edit connection: Connection, framer: Framer) -> List<u8> {
-  if not inbox.wait_for_room() { fail listener.EndReason.aborted }
+  if not inbox.wait_for_room(:tcp) { fail listener.EndReason.aborted }
   if framer.is_between_frames() { connection.mark_idle() }
   connection.read_some(bytes_per_read)
 }

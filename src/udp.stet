@@ -9,7 +9,7 @@ import ./normalize { Arrival, max_message_size }
 pub fn receive(socket: net.Socket, local_zone: Zone) {
   var datagram = List<u8>()
   datagram.reserve(2 * max_message_size)  // Spare capacity makes a receive faster.
-  while inbox.wait_for_room() {
+  while inbox.wait_for_room(:udp) {
     datagram.clear()
     match Udp.receive(socket, edit datagram, max_message_size) {
       :ok(_, peer) => accept(datagram, peer, local_zone)
