@@ -89,6 +89,7 @@ test "each part of an old-style header may be missing" {
     ("Jan  6 12:00:00 su[7]: no", "10.0.0.9", "su", "no"),
     ("Jan  6 12:00:00.000: %LINK-3-UPDOWN: down", "10.0.0.9", "%LINK-3-UPDOWN", "down"),
     ("Jan  6 12:00:00 fe80::1 su: no", "fe80::1", "su", "no"),
+    ("Jan  6 12:00:00 2027 gate up", "10.0.0.9", "", "2027 gate up"),
     ("Jan  6 12:00:00", "10.0.0.9", "", ""),
     ("2027-01-06T13:00:00+01:00 gate su: no", "gate", "su", "no"),
     ("printer: paper jam", "10.0.0.9", "printer", "paper jam"),

@@ -66,6 +66,7 @@ fn cut_timestamp(bytes: [u8], now: Moment, local_zone: Zone) -> (Moment, [u8])? 
 
 // The host may be missing, so this takes only a word that looks like a usual name or an address.
 fn parse_host(word: [u8]) -> Text? {
+  if word.all(byte => byte.is_digit()) { return none }  // Some devices put the year here.
   is_usual = word.all(byte => name_bytes.has(byte)) or addr.parse(word) is not none
   if is_usual { host_name(word) } else { none }
 }
