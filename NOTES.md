@@ -1,10 +1,33 @@
 # Notes
 
+## Open questions
+- **Does the disk budget mean the folder's real size?** It's taken to. The price is that only a fifth of it holds rows, since the store needs the rest for its journal (src/budget.stet).
+- **May a debug message be stored after an error was discarded?** It may, if it arrives later and fits in room that's left over. It's then the first to go.
+- **Should old errors ever expire?** They don't. Once errors fill the budget, less severe messages are counted as discarded almost as soon as they arrive.
+- **Who may read and send?** Any user of the server's machine may read. Anyone who can reach the syslog port may send, under any host's name, so each run also records its sender's address.
+- **Can devices be in different time zones?** One `--zone` applies to all old-style timestamps.
+
 ## Rules that must always hold
 1. No error is discarded for space while a debug message remains stored. More widely, nothing is discarded while something less severe is kept.
 2. A folded run has its exact count and its first and last times, and only identical messages fold.
 3. A December message received in January is dated to the year just ended.
-4. No message vanishes. Each one that was taken in is either in a host's history or counted as discarded, exactly once.
-5. The stored messages stay within the disk budget, and nothing is discarded while there's room.
+4. No message vanishes. Each one that was saved is either in a host's history or counted as discarded, exactly once.
+5. The data folder stays within the disk budget, and nothing is discarded while the runs fit their share of it.
 6. What a reader has seen survives a crash or a power failure.
 7. Nothing that a sender writes can forge a line of a reader's answer, or control their terminal.
+
+## Other rules
+- An old-style date falls in the twelve months that end with next month, so January, received in December, is in the year about to begin.
+- A local time that a change of the clocks makes ambiguous means the moment nearer to its arrival.
+- A timestamp that has a year is believed, however far off it is.
+- A message with no readable timestamp gets its time of arrival, one with no host gets its sender's address, and one with no priority is user.notice. What wasn't understood stays in the text, such as a vendor's own header or February 29 in an ordinary year.
+- Host names ignore case. An empty line isn't a message.
+- Messages are identical if all but their times match, including the sender's address. They fold if the host sent nothing else between them, however long the gap. A sender's own "last message repeated" line is an ordinary message.
+- A run's first and last times are its earliest and latest, in whatever order they arrived.
+- Of equally severe runs, the one that arrived first is discarded first, and it goes whole.
+- A time filter includes both of its ends. A run or a discard line that overlaps it is shown with its whole count.
+- A TCP message is truncated if it's over 64 KiB, stalls for a minute or is cut off. Truncated messages never fold.
+- A clean shutdown saves what has been read. A crash loses what wasn't saved yet.
+- If the disk is slow, or fills before the budget does, messages wait in memory and TCP senders are held back. Past 32 MiB of them, the system drops datagrams, and those aren't counted.
+- A smaller budget takes effect just after the next start. The folder is over it until the journal has been rewritten.
+- At most 64 readers may be connected, and one that's idle for ten minutes is disconnected.

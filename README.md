@@ -1,5 +1,71 @@
 # Central syslog receiver
 
-A syslog server, as SPEC.md describes. Build it with `stet build`.
+A syslog server for UDP and TCP. It reads RFC 5424 messages and the older style with no year or time zone, folds each host's repeats into runs, and keeps them within a disk budget by discarding the least severe first. Readers ask for a host's history, and see what was discarded.
 
-    tmp/main --listen 127.0.0.1:5514 --data data
+## Running it
+Build it with `stet build`, and start it:
+
+    tmp/main --listen 127.0.0.1:5514 --read-port 5515 --data data
+
+| Option | Meaning |
+|-|-|
+| `--listen HOST:PORT` | Where devices send syslog, by UDP or TCP. `0.0.0.0:514` serves a network. |
+| `--read-port PORT` | Where readers connect. They don't sign in, so it's only on 127.0.0.1. |
+| `--data PATH` | The folder that holds the messages. Keep nothing else in it. |
+| `--budget SIZE` | The most that the folder may take: `1G` by default, and at least `32M`. |
+| `--zone NAME` | The time zone of old-style timestamps, such as `Europe/Berlin`. It's UTC by default. |
+
+A fifth of the budget holds messages and the record of discards, and the rest is working space for the store's journal. The server won't start unless its memory limit (the machine's, or `STET_MEMORY`) is at least the budget plus 128 MiB.
+
+Then, in another bash:
+
+    echo '<27>1 2027-01-05T08:00:00Z gate ospf 7 - - link down' > /dev/udp/127.0.0.1/5514
+    echo '<27>1 2027-01-05T08:00:09Z gate ospf 7 - - link down' > /dev/tcp/127.0.0.1/5514
+    echo '<12>Dec 31 23:59:58 printer lpd: paper jam' > /dev/udp/127.0.0.1/5514
+    sleep 1
+    ask() { { echo "$*" >&3; sed -E '/^(end|error)/q' <&3; } 3<> /dev/tcp/127.0.0.1/5515; }
+    ask history gate severity=error since=2027-01-01T00:00:00Z
+    ask history printer
+
+In January 2027, that prints:
+
+    run 2027-01-05T08:00:00.000Z 2027-01-05T08:00:09.000Z 2 error daemon 127.0.0.1 ospf 7 - - link down
+    end
+    run 2026-12-31T23:59:58.000Z 2026-12-31T23:59:58.000Z 1 warning user 127.0.0.1 lpd - - - paper jam
+    end
+
+## Reading
+A request is one line. Its answer is some lines and then `end`, or else one line that begins with `error`.
+
+| Request | Answer |
+|-|-|
+| `history HOST [FILTERS]` | What was discarded, and then the runs in the order of their last times |
+| `discarded HOST [FILTERS]` | Just what was discarded |
+| `hosts` | A line for each host |
+| `status` | The messages received, the runs stored, and the bytes that they use of their room |
+
+The filters are `since=TIME` and `until=TIME`, in RFC 3339, and `severity=NAME`, which means that severity or worse: `emergency`, `alert`, `critical`, `error`, `warning`, `notice`, `info` or `debug`.
+
+    run FIRST LAST COUNT SEVERITY FACILITY SENDER APP PROCESS MESSAGE-ID STRUCTURED-DATA TEXT
+    discarded FIRST LAST COUNT SEVERITY
+    unattributed FIRST LAST COUNT SEVERITY
+
+Times are in UTC, and a missing field is `-`. A backslash is written as `\\`, an unsafe or invalid byte as `\xNN`, and a truncated text ends with `\...`.
+
+A host has a `discarded` line for each day and severity. When that record fills too, its stalest lines join the `unattributed` totals, which may be any host's.
+
+## What's proved, and what's tested
+These are proved, taking the store's word for its tables:
+- When room has been made, nothing stored is less severe than anything that was just discarded. So no error goes while a debug message remains.
+- A message either starts a run or joins one of the very same message. That adds one to its count and leaves it with the earliest and latest times.
+- After every change, the counts of the runs and of the discards add up to the number of messages saved.
+- After each batch, the runs' computed sizes fit their room. Nothing is discarded if everything already fits.
+- The year inferred for December, in January, is the year just ended. No inferred date is later than next month, or more than ten months back.
+
+Each change is also checked as it's saved, for the counts and for the order in which earlier runs were discarded.
+
+These are only tested:
+- Parsing, time zones, TCP framing, escaping, and the answers that readers get.
+- That repeats do fold, and only consecutive ones, that no more is discarded than is needed, and that discards are filed under the right host. These are compared with a plain model.
+- Crashes, power failures, a full disk, shutdown and concurrent senders, in simulation.
+- The folder's real size, which test/flood.py watches while it floods the built server.
