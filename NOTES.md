@@ -27,7 +27,7 @@
 - Of equally severe runs, the one that arrived first is discarded first, and it goes whole.
 - A time filter includes both of its ends. A run or a discard line that overlaps it is shown with its whole count.
 - A TCP message is truncated if it's over 64 KiB, stalls for a minute or is cut off. Truncated messages never fold.
-- A clean shutdown saves what has been read. A crash loses what wasn't saved yet.
+- A clean shutdown takes up to 15 seconds to read what has arrived by TCP, and saves all that it has read. A crash loses what wasn't saved yet.
 - If the disk is slow, or fills before the budget does, messages wait in memory and TCP senders are held back. Past 32 MiB of them, the system drops datagrams, and those aren't counted.
 - A smaller budget takes effect just after the next start. The folder is over it until the journal has been rewritten.
 - At most 64 readers may be connected, and one that's idle for ten minutes is disconnected.

@@ -59,7 +59,7 @@ These are proved, taking the store's word for its tables:
 - When room has been made, nothing stored is less severe than anything that was just discarded. So no error goes while a debug message remains.
 - A message either starts a run or joins one of the very same message. That adds one to its count and leaves it with the earliest and latest times.
 - After every change, the counts of the runs and of the discards add up to the number of messages saved.
-- After each batch, the runs' computed sizes fit their room. Nothing is discarded if everything already fits.
+- After each batch, the runs' computed sizes fit their room. Making room discards nothing if everything already fits.
 - The year inferred for December, in January, is the year just ended. No inferred date is later than next month, or more than ten months back.
 
 Each change is also checked as it's saved, for the counts and for the order in which earlier runs were discarded.

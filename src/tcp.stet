@@ -15,6 +15,7 @@ pub const options: listener.Options = listener.Options {
   idle_timeout: forever,
   read_timeout: 60s,
   evict_when_full: :any_idle,
+  drain_timeout: 15s,  // Senders that were held back may have a long backlog at a shutdown.
   files_per_connection: 0,
   memory_per_connection: 2 * max_message_size,
 }
