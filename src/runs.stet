@@ -32,9 +32,38 @@ pub spec fn Runs.message_count(self) -> Int { @rows.sum(run => run.tally.count) 
 
 // Each run is filed under its own severity, and `used_bytes` is the size of them all.
 pub spec fn Runs.is_valid(self) -> Bool {
-  @used_bytes == @rows.sum(run => run.message.stored_size()) and every key: RunKey {
-    if @rows.row(key) is some(run) { key.0 == run.message.severity.rank }
+  @used_bytes == @rows.sum(run => run.message.stored_size())
+    and @has_valid_keys()
+    and @opens_only_newest_runs()
+}
+
+spec fn Runs.has_valid_keys(self) -> Bool {
+  every key: RunKey {
+    if @rows.row(key) is some(run) { key.0 == run.message.severity.rank and key.1 < @next_number }
   }
+}
+
+// A host's open run is stored, is that host's, and began after all of its other runs.
+spec fn Runs.opens_only_newest_runs(self) -> Bool {
+  (every host: Text {
+    if @open_key(host) is some(open) { @rows.row(open) is some(run) and run.message.host == host }
+  })
+    and every key: RunKey {
+      if @rows.row(key) is some(run) and @open_key(run.message.host) is some(open) {
+        key == open or key.1 < open.1
+      }
+    }
+}
+
+// A host's *open* run is the one that has its latest message, unless that has been discarded.
+pub spec fn Runs.open_key(self, host: Text) -> RunKey? { @latest.row(host) }
+
+// Whether this is, in full, the very message that its host sent last.
+pub spec fn Runs.is_repeat(self, message: Message) -> Bool {
+  not message.is_truncated
+    and @open_key(message.host) is some(key)
+    and @rows.row(key) is some(run)
+    and run.message == message
 }
 
 pub spec fn Runs.has_nothing_below(self, severity: Severity) -> Bool {
@@ -47,17 +76,25 @@ pub fn Runs.add(edit self, event: Event) {
   claim @message_count() == (old self).message_count() + 1
   claim if (old self).is_valid() { @is_valid() }
 
-  // The event either starts a run or joins one of the very same message. No other run changes.
-  claim every key: RunKey {
-    match ((old @rows).row(key), @rows.row(key)) {
-      (none, none) => true
-      (none, some(run)) => run.message == event.message and run.tally == Tally.one(event.time)
-      (some(was), some(run)) => run == was
-        or (was.message == event.message
-          and run.message == event.message
-          and run.tally == was.tally.plus(Tally.one(event.time)))
-      (some(_), none) => false
+  // The event ends up in its host's open run, and no other run changes. A repeat joins the run that
+  // was open, and any other message begins a new one, so that nothing folds across it.
+  claim @open_key(event.message.host) is some(key)
+    and @rows.differs_only_at(old @rows, key)
+    and @rows.row(key) is some(run)
+    and run.message == event.message
+    and if (old self).is_repeat(event.message) {
+      (old self).open_key(event.message.host) == key
+        and (old @rows).row(key) is some(was)
+        and run.tally.is_sum_of(was.tally, Tally.one(event.time))
+    } else {
+      (old @rows).row(key) is none
+        and key.1 == old @next_number
+        and run.tally == Tally.one(event.time)
     }
+
+  // One host's messages don't end another's run.
+  claim every host: Text {
+    host == event.message.host or @open_key(host) == (old self).open_key(host)
   }
 
   message = event.message
@@ -87,6 +124,18 @@ pub fn Runs.remove_least_severe(edit self) -> Run {
   claim every key: RunKey {
     @rows.row(key) == (old @rows).row(key)
       or (@rows.row(key) is none and (old @rows).row(key) == result)
+  }
+
+  // A run stays open until it's removed, and an older one is never opened again.
+  claim if (old self).is_valid() {
+    every host: Text {
+      @open_key(host)
+        == if (old self).open_key(host) is some(open) and @rows.row(open) is not none {
+          some(open)
+        } else {
+          none
+        }
+    }
   }
 
   key = @rows.all().limit(1).keys().first() else panic("there is no run to remove")

@@ -1,17 +1,22 @@
 // A number of messages, with the earliest and the latest of their times.
 pub data Tally { count: Int, first: Moment, last: Moment } where count >= 1, first <= last
 
-pub fn Tally.one(time: Moment) -> Tally { Tally { count: 1, first: time, last: time } }
+pub fn Tally.one(time: Moment) -> Tally {
+  claim result.count == 1 and result.first == time and result.last == time
+
+  Tally { count: 1, first: time, last: time }
+}
+
+// Whether this counts exactly the messages of `a` and `b`. No time is lost, and none is made up.
+pub spec fn Tally.is_sum_of(self, a: Tally, b: Tally) -> Bool {
+  @count == a.count + b.count
+    and (@first <= a.first and @first <= b.first and (@first == a.first or @first == b.first))
+    and (@last >= a.last and @last >= b.last and (@last == a.last or @last == b.last))
+}
 
 // Datagrams can arrive out of order, so either side may hold the first time.
 pub fn Tally.plus(self, other: Tally) -> Tally {
-  claim result.count == @count + other.count
-  claim result.first <= @first and result.first <= other.first
-  claim result.last >= @last and result.last >= other.last
-
-  // No time is made up.
-  claim result.first == @first or result.first == other.first
-  claim result.last == @last or result.last == other.last
+  claim result.is_sum_of(self, other)
 
   Tally {
     count: @count + other.count,
