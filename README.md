@@ -56,16 +56,16 @@ A host has a `discarded` line for each day and severity. When that record fills 
 
 ## What's proved, and what's tested
 These are proved, taking the store's word for its tables:
-- When room has been made, nothing stored is less severe than anything that was just discarded. So no error goes while a debug message remains.
+- After each batch, and after a cut in the budget, nothing stored is less severe than anything that was just discarded, even if that arrived in the same batch. So no error goes while a debug message remains. Of equally severe runs, the oldest goes first.
 - A message folds if, and only if, it's identical to its host's previous one, isn't truncated, and that one's run is still stored. That adds one to the run's count and leaves it with the earliest and latest times. Any other message begins a run, and no other run changes.
 - After every change, the counts of the runs and of the discards add up to the number of messages saved.
-- After each batch, the runs' computed sizes fit their room. Making room discards nothing if everything already fits.
+- After each batch, the runs' computed sizes fit their room. No more is discarded than that takes: the last run to go wouldn't have fitted.
 - The year inferred for December, in January, is the year just ended. No inferred date is later than next month, or more than ten months back.
 
 Each change is also checked as it's saved, for the counts and for the order in which earlier runs were discarded.
 
 These are only tested:
 - Parsing, time zones, TCP framing, escaping, and the answers that readers get.
-- That no more is discarded than is needed, and that discards are filed under the right host. These are compared with a plain model.
+- That discards are filed under the right host, which is compared with a plain model.
 - Crashes, power failures, a full disk, shutdown and concurrent senders, in simulation.
 - The folder's real size, which test/flood.py watches while it floods the built server.

@@ -72,6 +72,58 @@ pub spec fn Runs.has_nothing_below(self, severity: Severity) -> Bool {
   }
 }
 
+// Whether the run that `was` has under this key is no longer stored as it was.
+pub spec fn Runs.has_lost(self, was: Runs, key: RunKey) -> Bool {
+  was.rows.row(key) is some(run) and @rows.row(key) != run
+}
+
+// Whether these are the runs of `was` that should stay when there's only room for `max_bytes`.
+pub spec fn Runs.is_cut_from(self, was: Runs, max_bytes: Int) -> Bool {
+  @used_bytes <= max_bytes
+    and @is_part_of(was)
+    and @lost_in_order(was)
+    and @lost_no_more_than_needed(was, max_bytes)
+}
+
+// A run stays whole or goes whole, and one that stays is still open if it was.
+pub spec fn Runs.is_part_of(self, was: Runs) -> Bool {
+  (every key: RunKey {
+    @rows.row(key) is none or @rows.row(key) == was.rows.row(key)
+  })
+    and every host: Text {
+      @open_key(host)
+        == if was.open_key(host) is some(open) and @rows.row(open) is not none {
+          some(open)
+        } else {
+          none
+        }
+    }
+}
+
+// Each run that went is less severe than each that stayed, or else is as severe and began earlier.
+pub spec fn Runs.lost_in_order(self, was: Runs) -> Bool {
+  every lost: RunKey {
+    every kept: RunKey {
+      if @has_lost(was, lost) and @rows.row(kept) is not none { lost < kept }
+    }
+  }
+}
+
+// If any run went, then the last one to go wouldn't have fitted beside those that stayed.
+pub spec fn Runs.lost_no_more_than_needed(self, was: Runs, max_bytes: Int) -> Bool {
+  (every key: RunKey { not @has_lost(was, key) })
+    or any last: RunKey { @lost_last(was, last, max_bytes) }
+}
+
+spec fn Runs.lost_last(self, was: Runs, last: RunKey, max_bytes: Int) -> Bool {
+  was.rows.row(last) is some(run)
+    and @rows.row(last) is none
+    and @used_bytes + run.message.stored_size() > max_bytes
+    and every key: RunKey {
+      if @has_lost(was, key) { key <= last }
+    }
+}
+
 pub fn Runs.add(edit self, event: Event) {
   claim @message_count() == (old self).message_count() + 1
   claim if (old self).is_valid() { @is_valid() }
@@ -110,6 +162,21 @@ pub fn Runs.add(edit self, event: Event) {
   @latest.put(message.host, key)
 }
 
+pub fn Runs.add_all(edit self, events: [Event]) {
+  // Each event is added once, in the order of arrival.
+  claim before Runs.add(_, event) { events.get(Runs.add.calls.size) == event }
+  claim Runs.add.calls.size == events.size
+
+  for event in events { @add(event) }
+}
+
+// Returns a copy that has these events too. It's for claims, which can't call `add_all`.
+pub fn Runs.with_all(self, events: [Event]) -> Runs {
+  var runs = copy self
+  runs.add_all(events)
+  runs
+}
+
 fn Runs.run_to_join(self, message: Message) -> (RunKey, Run)? {
   if message.is_truncated { return none }  // The parts that were lost may have differed.
   key = try @latest.get(message.host)
@@ -121,22 +188,14 @@ fn Runs.run_to_join(self, message: Message) -> (RunKey, Run)? {
 pub fn Runs.remove_least_severe(edit self) -> Run {
   claim @message_count() == (old self).message_count() - result.tally.count
   claim if (old self).is_valid() { @is_valid() and @has_nothing_below(result.message.severity) }
-  claim every key: RunKey {
-    @rows.row(key) == (old @rows).row(key)
-      or (@rows.row(key) is none and (old @rows).row(key) == result)
+  claim any key: RunKey {
+    (old @rows).row(key) == result
+      and @rows.row(key) is none
+      and @rows.differs_only_at(old @rows, key)
+      and every kept: RunKey { @rows.row(kept) is none or key < kept }
   }
 
-  // A run stays open until it's removed, and an older one is never opened again.
-  claim if (old self).is_valid() {
-    every host: Text {
-      @open_key(host)
-        == if (old self).open_key(host) is some(open) and @rows.row(open) is not none {
-          some(open)
-        } else {
-          none
-        }
-    }
-  }
+  claim if (old self).is_valid() { @is_part_of(old self) }
 
   key = @rows.all().limit(1).keys().first() else panic("there is no run to remove")
   run = @rows.get(key) else panic("a walk's key has a row")

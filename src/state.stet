@@ -58,10 +58,15 @@ pub fn State.record(edit self, position: Int, batch: [Event], room: Room) {
     identical(self, old self)
   }
 
+  // The batch's own messages are discarded by the same rules as those that were stored already.
+  claim if position == old @received and (old self).is_valid() {
+    @runs.is_cut_from((old @runs).with_all(batch), room.runs)
+  }
+
   if position != @received { return }
 
   // The new messages go in first, so that they compete for room with the old ones.
-  for event in batch { @runs.add(event) }
+  @runs.add_all(batch)
   @received += batch.size
   @shrink_to(room)
 }
@@ -74,6 +79,7 @@ pub fn State.shrink_to(edit self, room: Room) {
   claim if (old self).is_valid() { @is_valid() }
   claim @fits_in(room)
   claim if (old self).fits_in(room) { identical(@runs, old @runs) }
+  claim if (old self).is_valid() { @runs.is_cut_from(old @runs, room.runs) }
 
   // No error is discarded while a debug message remains stored, and so on for every severity.
   claim if (old self).is_valid() {
@@ -84,7 +90,15 @@ pub fn State.shrink_to(edit self, room: Room) {
     }
   }
 
-  while @runs.used_bytes > room.runs { @discards.add(@runs.remove_least_severe()) }
+  while @runs.used_bytes > room.runs {
+    invariant if (old self).is_valid() { @is_valid() }
+    invariant if (old self).is_valid() { @runs.is_part_of(old @runs) }
+    invariant if (old self).is_valid() { @runs.lost_in_order(old @runs) }
+    invariant if (old self).is_valid() { @runs.lost_no_more_than_needed(old @runs, room.runs) }
+
+    @discards.add(@runs.remove_least_severe())
+  }
+
   @discards.shrink_to(room.discards)
 }
 
