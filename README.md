@@ -60,12 +60,12 @@ These are proved, taking the store's word for its tables:
 - A message folds if, and only if, it's identical to its host's previous one, isn't truncated, and that one's run is still stored. That adds one to the run's count and leaves it with the earliest and latest times. Any other message begins a run, and no other run changes.
 - After every change, the counts of the runs and of the discards add up to the number of messages saved.
 - After each batch, the runs' computed sizes fit their room. No more is discarded than that takes: the last run to go wouldn't have fitted.
+- A discarded run's count and times join the tally for its own host, day and severity. When that record is full, the stalest tallies join their own severity's total, and no more of them than have to. The record's computed size is that of its rows.
 - The year inferred for December, in January, is the year just ended. No inferred date is later than next month, or more than ten months back.
 
 Each change is also checked as it's saved, for the counts and for the order in which earlier runs were discarded.
 
 These are only tested:
 - Parsing, time zones, TCP framing, escaping, and the answers that readers get.
-- That discards are filed under the right host, which is compared with a plain model.
 - Crashes, power failures, a full disk, shutdown and concurrent senders, in simulation.
 - The folder's real size, which test/flood.py watches while it floods the built server.

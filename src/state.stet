@@ -17,7 +17,9 @@ pub const database = saved_state.Database<State>.new()
 
 // Every message that was received is either stored or counted as discarded.
 spec fn State.is_valid(self) -> Bool {
-  @runs.is_valid() and @runs.message_count() + @discards.message_count() == @received
+  @runs.is_valid()
+    and @discards.is_valid()
+    and @runs.message_count() + @discards.message_count() == @received
 }
 
 pub proof fn new_state_is_valid() { claim State {}.is_valid() }

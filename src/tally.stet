@@ -14,6 +14,11 @@ pub spec fn Tally.is_sum_of(self, a: Tally, b: Tally) -> Bool {
     and (@last >= a.last and @last >= b.last and (@last == a.last or @last == b.last))
 }
 
+// Whether this has at least as many messages as `part`, and its times reach as far both ways.
+pub spec fn Tally.covers(self, part: Tally) -> Bool {
+  @count >= part.count and @first <= part.first and @last >= part.last
+}
+
 // Datagrams can arrive out of order, so either side may hold the first time.
 pub fn Tally.plus(self, other: Tally) -> Tally {
   claim result.is_sum_of(self, other)
