@@ -2,10 +2,12 @@
 //
 // It has to fit the budget too, and a sender can make up any number of hosts. So when it's full,
 // the tally that was added to longest ago joins a total for its severity, which names no host.
+part accounting
+
 import time
 import server/store
 import ./message { Severity }
-import ./runs { Run }
+import ./runs { Run, RunKey, Runs }
 import ./tally { Tally }
 
 pub data Discard {
@@ -69,6 +71,10 @@ spec fn Discards.has_valid_keys(self) -> Bool {
     }
 }
 
+spec fn key_of(run: Run) -> DiscardKey {
+  (run.message.host, time.date(run.tally.last), run.message.severity.rank)
+}
+
 // Whether `now` is what `was` becomes when `added` joins it.
 spec fn is_joined(now: Discard?, was: Discard?, added: Tally) -> Bool {
   now is some(discard)
@@ -84,7 +90,7 @@ pub fn Discards.add(edit self, run: Run) {
   claim if (old self).is_valid() { @is_valid() }
 
   // The run joins the tally for its own host, day and severity, and no other tally changes.
-  spec own_key = (run.message.host, time.date(run.tally.last), run.message.severity.rank)
+  spec own_key = key_of(run)
   claim is_joined(@by_host.row(own_key), (old @by_host).row(own_key), run.tally)
   claim @by_host.row(own_key)?.turn == old @next_turn
   claim @by_host.differs_only_at(old @by_host, own_key)

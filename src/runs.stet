@@ -30,6 +30,10 @@ pub fn Runs.new() -> Runs { Runs {} }
 
 pub spec fn Runs.message_count(self) -> Int { @rows.sum(run => run.tally.count) }
 
+pub spec fn Runs.count_of(self, severity: Severity) -> Int {
+  @rows.sum(run => if run.message.severity == severity { run.tally.count } else { 0 })
+}
+
 // Each run is filed under its own severity, and `used_bytes` is the size of them all.
 pub spec fn Runs.is_valid(self) -> Bool {
   @used_bytes == @rows.sum(run => run.message.stored_size())
@@ -166,6 +170,13 @@ pub fn Runs.add_all(edit self, events: [Event]) {
   // Each event is added once, in the order of arrival.
   claim before Runs.add(_, event) { events.get(Runs.add.calls.size) == event }
   claim Runs.add.calls.size == events.size
+
+  claim if (old self).is_valid() { @is_valid() }
+  claim @message_count() == (old self).message_count() + events.size
+  claim every severity: Severity {
+    @count_of(severity)
+      == (old self).count_of(severity) + events.count(event => event.message.severity == severity)
+  }
 
   for event in events { @add(event) }
 }

@@ -50,6 +50,23 @@ pub State is saved_state.Stored {
 // The bytes that each kind of row may take.
 pub data Room { runs: Size, discards: Size }
 
+// Whether this is what should be left of those runs and discards, when there's only this much room.
+spec fn State.is_cut_from(self, runs: Runs, discards: Discards, room: Room) -> Bool {
+  @runs.is_cut_from(runs, room.runs)
+    and @discards.accounts_for(discards, runs, @runs, room.discards)
+}
+
+// Each message of `was` and of the batch is stored or counted under its own severity, and if any of
+// a severity isn't stored, then nothing less severe is.
+spec fn State.lost_least_severe(self, was: State, batch: [Event]) -> Bool {
+  every severity: Severity {
+    offered = was.runs.count_of(severity) + batch.count(event => event.message.severity == severity)
+    lost = offered - @runs.count_of(severity)
+    @discards.count_of(severity) == was.discards.count_of(severity) + lost
+      and (lost == 0 or @runs.has_nothing_below(severity))
+  }
+}
+
 // `position` is the number of messages that came before the batch. A save that reported a failure
 // may have happened all the same, and this keeps the next try from counting its messages again.
 pub fn State.record(edit self, position: Int, batch: [Event], room: Room) {
@@ -62,7 +79,12 @@ pub fn State.record(edit self, position: Int, batch: [Event], room: Room) {
 
   // The batch's own messages are discarded by the same rules as those that were stored already.
   claim if position == old @received and (old self).is_valid() {
-    @runs.is_cut_from((old @runs).with_all(batch), room.runs)
+    @is_cut_from((old @runs).with_all(batch), old @discards, room)
+  }
+
+  // The same rule again, in counts: an error is only missing if no debug message is stored.
+  claim if position == old @received and (old self).is_valid() {
+    @lost_least_severe(old self, batch)
   }
 
   if position != @received { return }
@@ -81,7 +103,7 @@ pub fn State.shrink_to(edit self, room: Room) {
   claim if (old self).is_valid() { @is_valid() }
   claim @fits_in(room)
   claim if (old self).fits_in(room) { identical(@runs, old @runs) }
-  claim if (old self).is_valid() { @runs.is_cut_from(old @runs, room.runs) }
+  claim if (old self).is_valid() { @is_cut_from(old @runs, old @discards, room) }
 
   // No error is discarded while a debug message remains stored, and so on for every severity.
   claim if (old self).is_valid() {
@@ -92,11 +114,18 @@ pub fn State.shrink_to(edit self, room: Room) {
     }
   }
 
+  claim if (old self).is_valid() { @lost_least_severe(old self, []) }
+
   while @runs.used_bytes > room.runs {
     invariant if (old self).is_valid() { @is_valid() }
+    invariant if (old self).is_valid() { @lost_least_severe(old self, []) }
     invariant if (old self).is_valid() { @runs.is_part_of(old @runs) }
     invariant if (old self).is_valid() { @runs.lost_in_order(old @runs) }
     invariant if (old self).is_valid() { @runs.lost_no_more_than_needed(old @runs, room.runs) }
+
+    invariant if (old self).is_valid() {
+      @discards.has_every_count(old @discards, old @runs, @runs)
+    }
 
     @discards.add(@runs.remove_least_severe())
   }
