@@ -63,7 +63,7 @@ These are proved, taking the store's word for its tables:
 - A discarded run's count and times join the tally for its own host, day and severity. When that record is full, the stalest tallies join their own severity's total, and no more of them than have to. The record's computed size is that of its rows.
 - The year inferred for December, in January, is the year just ended. No inferred date is later than next month, or more than ten months back.
 
-Each change is also checked as it's saved, for the counts and for the order in which earlier runs were discarded.
+Each change is also checked as it's saved, for the counts and for the order of discards. Those checks are proved never to refuse a change that the server makes.
 
 These are only tested:
 - Parsing, time zones, TCP framing, escaping, and the answers that readers get.

@@ -5,3 +5,4 @@ limits src/main.stet
   may listen on $--listen, 127.0.0.1:$--read-port
   may read $BACKUP_SENT
   may edit $--data
+  nobody may use saved_state.Tx.skip_proof

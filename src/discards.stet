@@ -85,6 +85,41 @@ spec fn is_joined(now: Discard?, was: Discard?, added: Tally) -> Bool {
     }
 }
 
+pub spec fn Discards.has_same_origin(self, was: Discards) -> Bool {
+  @by_host.has_same_origin(was.by_host) and @unattributed.has_same_origin(was.unattributed)
+}
+
+// How many more messages above this rank are counted than in `before`, which is from earlier in the
+// same change.
+pub fn Discards.growth_above(self, rank: Int, before: Discards) -> i128 {
+  claim if @has_same_origin(before) { result == @count_above(rank) - before.count_above(rank) }
+
+  named = @by_host.total_change(before.by_host, discard => discard.count_above(rank))
+  unnamed = @unattributed.total_change(before.unattributed, discard => discard.count_above(rank))
+  prove if @has_same_origin(before) {
+    named
+      == @by_host.sum(discard => discard.count_above(rank))
+        - before.by_host.sum(discard => discard.count_above(rank))
+  }
+
+  prove if @has_same_origin(before) {
+    unnamed
+      == @unattributed.sum(discard => discard.count_above(rank))
+        - before.unattributed.sum(discard => discard.count_above(rank))
+  }
+
+  named + unnamed
+}
+
+pub spec fn Discards.count_above(self, rank: Int) -> Int {
+  @by_host.sum(discard => discard.count_above(rank))
+    + @unattributed.sum(discard => discard.count_above(rank))
+}
+
+fn Discard.count_above(self, rank: Int) -> Int {
+  if @severity.rank > rank { @tally.count } else { 0 }
+}
+
 pub fn Discards.add(edit self, run: Run) {
   claim @message_count() == (old self).message_count() + run.tally.count
   claim if (old self).is_valid() { @is_valid() }
@@ -106,6 +141,7 @@ pub fn Discards.add(edit self, run: Run) {
 
 pub fn Discards.shrink_to(edit self, max_bytes: Size) {
   claim @message_count() == (old self).message_count()
+  claim @has_same_origin(old self)
   claim @used_bytes <= max_bytes
   claim if old @used_bytes <= max_bytes { identical(self, old self) }
   claim if (old self).is_valid() { @is_valid() }
@@ -113,6 +149,10 @@ pub fn Discards.shrink_to(edit self, max_bytes: Size) {
   // No count moves to another severity.
   claim if (old self).is_valid() {
     every severity: Severity { @count_of(severity) == (old self).count_of(severity) }
+  }
+
+  claim if (old self).is_valid() {
+    every rank: Int { @count_above(rank) == (old self).count_above(rank) }
   }
 
   // A host's tally stays as it was, or else its severity's total has taken it in.

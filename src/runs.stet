@@ -128,6 +128,19 @@ spec fn Runs.lost_last(self, was: Runs, last: RunKey, max_bytes: Int) -> Bool {
     }
 }
 
+// Returns the rank of the least severe run, if there is any run.
+pub fn Runs.least_rank(self) -> Int? {
+  claim every key: RunKey {
+    if @rows.row(key) is not none { result is some(rank) and rank <= key.0 }
+  }
+
+  claim if result is some(rank) {
+    any key: RunKey { @rows.row(key) is not none and key.0 == rank }
+  }
+
+  @rows.all().limit(1).keys().first()?.0
+}
+
 pub fn Runs.add(edit self, event: Event) {
   claim @message_count() == (old self).message_count() + 1
   claim if (old self).is_valid() { @is_valid() }
@@ -172,6 +185,8 @@ pub fn Runs.add_all(edit self, events: [Event]) {
   claim Runs.add.calls.size == events.size
 
   claim if (old self).is_valid() { @is_valid() }
+  claim @rows.has_same_origin(old @rows)
+  claim every key: RunKey { (old @rows).row(key) is none or @rows.row(key) is not none }
   claim @message_count() == (old self).message_count() + events.size
   claim every severity: Severity {
     @count_of(severity)

@@ -27,12 +27,17 @@ pub proof fn new_state_is_valid() { claim State {}.is_valid() }
 pub State is saved_state.Stored {
   fn rules(before: State, after: State, edit tx: saved_state.Tx) {
     rows = after.runs.rows
-    least_severe_went = rows.all_changes(before.runs.rows, (key, _, run) => {
-      run is not none
-        or Severity.all.all(other => other.rank >= key.0 or rows.count_under(other.rank) == 0)
-    })
-
+    least_kept = after.runs.least_rank() else Severity.emergency.rank
+    least_severe_went =
+      rows.all_changes(before.runs.rows, (key, _, run) => run is not none or key.0 <= least_kept)
     tx.guard_rule("nothing is discarded while something less severe is kept", least_severe_went)
+
+    // A message that arrives and is discarded in one batch never shows among the runs.
+    least_severe_counted = after.discards.growth_above(least_kept, before.discards) == 0
+    tx.guard_rule(
+      "nothing is counted as discarded while something less severe is kept",
+      least_severe_counted,
+    )
 
     stored = rows.total_change(before.runs.rows, run => run.tally.count)
     by_host = after.discards.by_host.total_change(before.discards.by_host, it => it.tally.count)
@@ -43,6 +48,15 @@ pub State is saved_state.Stored {
 
     if not tx.skips_proof {
       proved require if before.is_valid() { after.is_valid() }
+      proved require if before.is_valid() { least_severe_went }
+      proved require if before.is_valid() { least_severe_counted }
+      prove if after.has_same_origin(before) {
+        stored == after.runs.message_count() - before.runs.message_count()
+          and by_host + unattributed
+            == after.discards.message_count() - before.discards.message_count()
+      }
+
+      proved require if before.is_valid() { adds_up }
     }
   }
 }
@@ -67,10 +81,26 @@ spec fn State.lost_least_severe(self, was: State, batch: [Event]) -> Bool {
   }
 }
 
+// Nothing that's more severe than a stored run has been added to the record `was`.
+spec fn State.counted_least_severe(self, was: Discards) -> Bool {
+  every rank: Int {
+    @discards.count_above(rank) == was.count_above(rank)
+      or (rank < Severity.emergency.rank
+        and every key: RunKey { @runs.rows.row(key) is none or key.0 > rank })
+  }
+}
+
+// Whether both are from one change, which the rules need in order to compare their totals.
+spec fn State.has_same_origin(self, was: State) -> Bool {
+  @runs.rows.has_same_origin(was.runs.rows) and @discards.has_same_origin(was.discards)
+}
+
 // `position` is the number of messages that came before the batch. A save that reported a failure
 // may have happened all the same, and this keeps the next try from counting its messages again.
 pub fn State.record(edit self, position: Int, batch: [Event], room: Room) {
   claim if (old self).is_valid() { @is_valid() }
+  claim @has_same_origin(old self)
+  claim if (old self).is_valid() { @counted_least_severe(old @discards) }
   claim if position == old @received {
     @received == position + batch.size and @fits_in(room)
   } else {
@@ -101,6 +131,8 @@ pub fn State.fits_in(self, room: Room) -> Bool {
 
 pub fn State.shrink_to(edit self, room: Room) {
   claim if (old self).is_valid() { @is_valid() }
+  claim @has_same_origin(old self)
+  claim if (old self).is_valid() { @counted_least_severe(old @discards) }
   claim @fits_in(room)
   claim if (old self).fits_in(room) { identical(@runs, old @runs) }
   claim if (old self).is_valid() { @is_cut_from(old @runs, old @discards, room) }
@@ -119,6 +151,7 @@ pub fn State.shrink_to(edit self, room: Room) {
   while @runs.used_bytes > room.runs {
     invariant if (old self).is_valid() { @is_valid() }
     invariant if (old self).is_valid() { @lost_least_severe(old self, []) }
+    invariant if (old self).is_valid() { @counted_least_severe(old @discards) }
     invariant if (old self).is_valid() { @runs.is_part_of(old @runs) }
     invariant if (old self).is_valid() { @runs.lost_in_order(old @runs) }
     invariant if (old self).is_valid() { @runs.lost_no_more_than_needed(old @runs, room.runs) }

@@ -1,4 +1,5 @@
-import ./samples { event }
+import ./runs { Run }
+import ./samples { event, tally_of }
 import ./tally { Tally }
 
 // Room for this many runs whose host and text are one letter each.
@@ -53,8 +54,13 @@ fn is_allowed(make_edit: fn(edit State)) -> Bool {
   var before = State {}
   before.record_each([event("a", :error, "e")], room_for(1))
 
-  var after = copy before, tx = saved_state.fake_tx("", Moment.epoch())
+  var after = copy before
   make_edit(edit after)
+  is_allowed_change(before, after)
+}
+
+fn is_allowed_change(before: State, after: State) -> Bool {
+  var tx = saved_state.fake_tx("", Moment.epoch())
   saved_state.run_rules(before, after, edit tx)
   tx.broken_rule is none
 }
@@ -66,6 +72,33 @@ test "the rules refuse a lost message, or an error that gave way to a debug mess
     state.shrink_to(room_for(0))
     state.record_each([event("a", :debug, "d")], room_for(1))
   })
+}
+
+test "the rules refuse an error that arrives and is discarded while a debug message stays" {
+  discards = each(1_000, 0)  // With no room, the error's count goes on to the total.
+  room = Room { ..room_for(9), discards }
+  expect is_allowed(state => lose_on_arrival(edit state, :error, room))
+  expect not is_allowed(state => lose_on_arrival(edit state, :critical, room))
+  expect not is_allowed(state => {
+    state.record_each([event("a", :debug, "d")], room)
+    lose_on_arrival(edit state, :error, room)
+  })
+}
+
+fn lose_on_arrival(edit state: State, severity: Severity, room: Room) {
+  state.received += 1
+  state.discards.add(Run { message: event("b", severity, "x").message, tally: tally_of(1, 0, 0) })
+  state.discards.shrink_to(room.discards)
+}
+
+test "the rules let an error's tally lose its host while a debug message is stored" {
+  var before = State {}
+  before.record_each([event("a", :error, "e")], room_for(0))
+  before.record_each([event("a", :debug, "d")], room_for(1))
+
+  var after = copy before
+  after.shrink_to(Room { ..room_for(1), discards: 0 })
+  expect after.discards.unattributed.size() == 1 and is_allowed_change(before, after)
 }
 
 // ## A plain model, which remembers every message's time and never removes anything
@@ -105,7 +138,7 @@ fn model_discard(edit model: List<ModelRun>, max_bytes: Int) {
 }
 
 fn summary(seconds: [Int]) -> Tally? {
-  samples.tally_of(seconds.size, try seconds.min(), try seconds.max())
+  tally_of(seconds.size, try seconds.min(), try seconds.max())
 }
 
 test "the runs and the discards agree with a plain model" (batches: List<List<Sent>>, size: u8) {
