@@ -1,3 +1,5 @@
+import random
+import ./model { Level, Model, Sent }
 import ./runs { Run }
 import ./samples { event, tally_of }
 import ./tally { Tally }
@@ -101,75 +103,50 @@ test "the rules let an error's tally lose its host while a debug message is stor
   expect after.discards.unattributed.size() == 1 and is_allowed_change(before, after)
 }
 
-// ## A plain model, which remembers every message's time and never removes anything
+// ## Against the plain model
 
-type Host = a | b
-type Level = error | info | debug
-data Sent { host: Host, level: Level, is_long: Bool, second: u8 }
-data ModelRun { host: Host, level: Level, text: Text, seconds: List<Int>, is_kept: Bool = true }
-
-fn Sent.text(self) -> Text {
-  "x".repeat(if @is_long { 300 } else { 1 })
+// The record has room for anything from no tallies to all that there can be.
+test "the runs and the discards agree with a plain model" (
+  batches: List<List<Sent>>,
+  size: u8,
+  record_size: u8,
+) {
+  compare_batches(batches, Room { runs: Int(size) * 8, discards: Int(record_size) * 12 })
 }
 
-fn model_receive(edit model: List<ModelRun>, sent: Sent) {
-  if model.find_last_where(run => run.host == sent.host) is some(at)
-      and model[at].is_kept
-      and model[at].level == sent.level
-      and model[at].text == sent.text() {
-    model[at].seconds.push(sent.second)
-  } else {
-    model.push(ModelRun {
-      host: sent.host,
-      level: sent.level,
-      text: sent.text(),
-      seconds: [sent.second],
-    })
-  }
+// Drawn lists are seldom long enough to fill the record over and over.
+test "they agree over a long time, in little room" (seed: u64) {
+  var rng = random.new(seed)
+  batches = List.filled_by(20, _ => List.filled_by(rng.below(6), _ => model.draw(edit rng)))
+  compare_batches(batches, Room { runs: rng.below(1_500), discards: rng.below(800) })
 }
 
-fn model_discard(edit model: List<ModelRun>, max_bytes: Int) {
-  for level in [Level.debug, Level.info, Level.error] {
-    for at in 0..model.size {
-      used = model.filter(run => run.is_kept).sum(run => 202 + run.text.size)
-      if used > max_bytes and model[at].level == level { model[at].is_kept = false }
-    }
-  }
-}
-
-fn summary(seconds: [Int]) -> Tally? {
-  tally_of(seconds.size, try seconds.min(), try seconds.max())
-}
-
-test "the runs and the discards agree with a plain model" (batches: List<List<Sent>>, size: u8) {
-  room = Room { runs: Int(size) * 8, discards: 1_000 }
-  var state = State {}, model = List<ModelRun>()
+fn compare_batches(batches: [List<Sent>], room: Room) {
+  var state = State {}, plain = Model {}
   for batch in batches {
-    events =
-      batch.map(sent => event(sent.host.name, severity_of(sent.level), sent.text(), sent.second))
-    state.record(state.received, events, room)
-    for sent in batch { model_receive(edit model, sent) }
-    model_discard(edit model, room.runs)
-
-    for host in Host.all {
-      for level in Level.all { compare(state, model, host, level) }
-    }
+    state.record(state.received, batch.map(sent => sent.event()), room)
+    plain.record(batch, room.runs, room.discards)
+    compare(state, plain)
   }
 }
 
-fn severity_of(level: Level) -> Severity {
-  Severity.from_name(level.name) else panic("no such severity")
+fn compare(state: State, plain: Model) {
+  expect state.runs.rows.all().values()
+    == plain.kept()
+      .sorted_by(run => -Int(run.sent.level))
+      .map(run => Run { message: run.sent.event().message, tally: summary(run.times) })
+  expect state.runs.used_bytes == plain.run_bytes()
+
+  stalest_first = state.discards.by_host.all().to_list().sorted_by(((_, it)) => it.turn)
+  expect stalest_first.map(((key, it)) => ("{key.0} {key.1} {it.severity.name}", it.tally))
+    == plain.discards.map(it => ("{it.host.name} {it.date} {it.level.name}", summary(it.times)))
+  expect state.discards.used_bytes == plain.discard_bytes()
+
+  levels = Level.all.reversed().filter(level => not plain.unattributed_times(level).is_empty())
+  expect state.discards.unattributed.all().values().map(it => ("{it.severity.name}", it.tally))
+    == levels.map(level => ("{level.name}", summary(plain.unattributed_times(level))))
 }
 
-fn compare(state: State, model: [ModelRun], host: Host, level: Level) {
-  expected = model.filter(run => run.host == host and run.level == level)
-  stored = state.runs.rows.all()
-    .values()
-    .filter(run => run.message.host == host.name and run.message.severity.name == level.name)
-  expect stored.map(run => (run.message.text, some(run.tally)))
-    == expected.filter(run => run.is_kept).map(run => (run.text, summary(run.seconds)))
-
-  discarded = state.discards.by_host.all().under(host.name).values()
-  expect discarded.first_where(discard => discard.severity.name == level.name)?.tally
-    == summary(expected.filter(run => not run.is_kept).flat_map(run => run.seconds))
+fn summary(times: [Moment]) -> Tally {
+  Tally { count: times.size, first: model.earliest(times), last: model.latest(times) }
 }
