@@ -25,6 +25,7 @@
 - Messages are identical if all but their times match, including the sender's address. They fold if the host sent nothing else between them, however long the gap. A sender's own "last message repeated" line is an ordinary message.
 - A run's first and last times are its earliest and latest, in whatever order they arrived.
 - Of equally severe runs, the one that arrived first is discarded first, and it goes whole.
+- A discarded run is counted under the day, in UTC, of its last time. An answer has the `unattributed` lines and then the host's by day, each from the least severe to the most. Runs with the same last time are in the order that they began.
 - A time filter includes both of its ends. A run or a discard line that overlaps it is shown with its whole count.
 - A TCP message is truncated if it's over 64 KiB, stalls for a minute or is cut off. Truncated messages never fold.
 - A clean shutdown takes up to 15 seconds to read what has arrived by TCP, and saves all that it has read. A crash loses what wasn't saved yet.

@@ -66,6 +66,7 @@ These are proved, taking the store's word for its tables:
 Each change is also checked as it's saved, for the counts and for the order of discards. Those checks are proved never to refuse a change that the server makes.
 
 These are only tested:
-- Parsing, time zones, TCP framing, escaping, and the answers that readers get.
+- Parsing, time zones, TCP framing and escaping.
+- The answers that readers get, which are compared with a plain model on drawn messages and filters.
 - Crashes, power failures, a full disk, shutdown and concurrent senders, in simulation.
 - The folder's real size, which test/flood.py watches while it floods the built server.

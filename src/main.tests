@@ -4,6 +4,7 @@ import server/scenarios {
   checkpoint, close, connect_to, move_clock, power_loss, run_command, send_sigterm, set_disk_fault,
   wait, start, udp_connect_to, write_bytes, write_bytes_until,
 }
+import ./asking { ask }
 import ./samples { moment }
 
 with scenarios
@@ -21,16 +22,6 @@ fn with_server(more_arguments: Str = "", scenario: fn()) {
 
 // Sends syslog, which never gets a reply.
 fn send(device: Str, bytes: [u8]) { expect write_bytes(device, bytes, 200ms).bytes().is_empty() }
-
-// Returns the lines of a complete answer, apart from its "end".
-fn ask(request: Str) -> List<Text> {
-  reply =
-    write_bytes_until("reader", "{request}\n", 10s, so_far => so_far.bytes().ends_with("end\n"))
-  close("reader")
-  var lines: List<Text> = reply.bytes().utf8_lossy().lines().map(line => "{line}")
-  expect lines.pop() == "end"
-  lines
-}
 
 // Returns each run's count and text.
 fn history(query: Str) -> List<Text> {

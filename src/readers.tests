@@ -1,0 +1,149 @@
+// These tests read over a simulated network, from a server whose room can be tiny.
+import random
+import time
+import server/rules
+import server/saved_state
+import server/scenarios { close, write_bytes, write_bytes_until }
+import ./asking { ask }
+import ./message { Event }
+import ./model { earliest, Host, latest, Level, Model, Sent, When }
+import ./samples { event }
+
+with scenarios
+
+fn with_saved(batches: [List<Event>], room: Room, scenario: fn()) {
+  scenarios.run(() => serve_saved(batches, room), scene: scenario)
+}
+
+fn serve_saved(batches: [List<Event>], room: Room) -> u8 {
+  with saved_state.Store = database.open_in("data") {
+    database.upkeep().run(() => {
+      for batch in batches {
+        database.change(rules.no_caller(), (state, _) => state.record(state.received, batch, room))
+      }
+
+      _ = listener.serve(
+        "127.0.0.1",
+        scenarios.port,
+        options,
+        _ => {},
+        connection => handle_connection(edit connection, room),
+        send_goodbye,
+      )
+    })
+  }
+
+  0
+}
+
+test "a tally that has lost its host is shown to every reader that it may concern" {
+  batches: List<List<Event>> = [
+    [event("a", :debug, "x", 20), event("a", :debug, "x", 10)],
+    [event("b", :debug, "x", 86_400)],
+    [event("b", :error, "x", 30)],
+    [event("c", :info, "x", 40)],
+  ]
+
+  with_saved(batches, Room { runs: 0, discards: 100 }, () => {
+    debug = "unattributed 1970-01-01T00:00:10.000Z 1970-01-02T00:00:00.000Z 3 debug"
+    error = "unattributed 1970-01-01T00:00:30.000Z 1970-01-01T00:00:30.000Z 1 error"
+    info = "discarded 1970-01-01T00:00:40.000Z 1970-01-01T00:00:40.000Z 1 info"
+    expect ask("history a") == [debug, error]
+    expect ask("discarded c") == [debug, error, info]
+    expect ask("discarded c severity=info") == [error, info]
+    expect ask("history nobody since=1970-01-01T00:00:31Z") == [debug]
+    expect ask("history b until=1970-01-01T00:00:09Z").is_empty()
+    expect ask("hosts") == ["host c"]
+  })
+}
+
+// ## Against the plain model
+
+data Filter { since: When?, until: When?, level: Level? }
+
+fn Filter.words(self) -> Text {
+  var words = ""
+  if @since is some(since) { words.add(" since={since.moment()}") }
+  if @until is some(until) { words.add(" until={until.moment()}") }
+  if @level is some(level) { words.add(" severity={level.name}") }
+  words
+}
+
+fn Filter.is_backward(self) -> Bool {
+  @since is some(since) and @until is some(until) and since.moment() > until.moment()
+}
+
+fn Filter.shows(self, level: Level, times: [Moment]) -> Bool {
+  Int(level) <= Int(@level else :debug)
+    and times.any(at => @since is not some(since) or at >= since.moment())
+    and times.any(at => @until is not some(until) or at <= until.moment())
+}
+
+fn summary(level: Level, times: [Moment]) -> Text {
+  "{time.format(earliest(times))} {time.format(latest(times))} {times.size} {level.name}"
+}
+
+fn discard_lines(plain: Model, host: Host, filter: Filter) -> List<Text> {
+  totals = Level.all.reversed()
+    .filter(level => filter.shows(level, plain.unattributed_times(level)))
+    .map(level => "unattributed {summary(level, plain.unattributed_times(level))}")
+  tallies = plain.discards
+    .filter(it => it.host == host and filter.shows(it.level, it.times))
+    .sorted_by(it => (it.date, -Int(it.level)))
+    .map(it => "discarded {summary(it.level, it.times)}")
+  totals + tallies
+}
+
+fn run_lines(plain: Model, host: Host, filter: Filter) -> List<Text> {
+  plain.kept()
+    .filter(run => run.sent.host == host and filter.shows(run.sent.level, run.times))
+    .sorted_by(run => latest(run.times))
+    .map(run => {
+      ending = if run.sent.body is :truncated { `\...` } else { "" }
+      "run {summary(run.sent.level, run.times)} user 10.0.0.9 - - - - {run.sent.text()}{ending}"
+    })
+}
+
+fn compare_answers(batches: [List<Sent>], room: Room, filters: [Filter]) {
+  var plain = Model {}
+  for batch in batches { plain.record(batch, room.runs, room.discards) }
+
+  with_saved(batches.map(batch => batch.map(sent => sent.event())), room, () => {
+    for host in Host.all {
+      for filter in filters {
+        query = "{host.name}{filter.words()}"
+        if filter.is_backward() {
+          expect write_bytes("reader", "history {query}\n", 1s).bytes()
+            == "error since is later than until\n"
+          continue
+        }
+
+        discarded = discard_lines(plain, host, filter)
+        expect ask("discarded {query}") == discarded
+        expect ask("history {query}") == discarded + run_lines(plain, host, filter)
+      }
+    }
+
+    hosts = Host.all.filter(
+      host => plain.kept().any(run => run.sent.host == host)
+        or plain.discards.any(it => it.host == host)
+    )
+    expect ask("hosts") == hosts.map(host => "host {host.name}")
+    expect ask("status") == [
+      "received {batches.sum(batch => batch.size)}",
+      "runs {plain.kept().size}",
+      "bytes {plain.run_bytes()} of {room.runs}",
+    ]
+  })
+}
+
+type Filters = List<Filter> where it.size <= 4
+
+const no_filter = Filter { since: none, until: none, level: none }
+
+test "the answers agree with a plain model" (seed: u64, filters: Filters) {
+  var rng = random.new(seed)
+  batches = List.filled_by(4, _ => List.filled_by(rng.below(20), _ => model.draw(edit rng)))
+  room = Room { runs: rng.below(8_000), discards: rng.below(1_500) }
+  compare_answers(batches, room, [no_filter] + filters)
+}
