@@ -137,6 +137,22 @@ test "a flood of debug messages spares an error, and readers see what was discar
   })
 }
 
+test "a slow reader gets one snapshot, though its runs are discarded before it reads them" {
+  with_server("--budget 32M", () => {
+    flood(15, "a")
+    before = ask("history a")
+
+    start_of_answer = write_bytes("slow", "history a\n", 0s).bytes()
+    expect not start_of_answer.ends_with("end\n")
+    flood(11, "b")
+    expect ask("history a")
+      == ["discarded 2027-01-01T00:00:00.100Z 2027-01-01T00:00:00.199Z 100 debug"]
+
+    rest = write_bytes_until("slow", "", 10s, so_far => so_far.bytes().ends_with("end\n")).bytes()
+    expect start_of_answer + rest == "{before.join("\n")}\nend\n"
+  })
+}
+
 test "a smaller budget takes effect at the next start, least severe first" {
   scenarios.run(main, autostart: false, () => {
     start("{arguments} --budget 64M".words().map(word => "{word}"))

@@ -5,7 +5,7 @@ import server/rules
 import server/saved_state
 import server/scenarios { close, write_bytes, write_bytes_until }
 import ./asking { ask }
-import ./message { Event }
+import ./message { Event, Severity }
 import ./model { earliest, Host, latest, Level, Model, Sent, When }
 import ./samples { event }
 
@@ -55,6 +55,60 @@ test "a tally that has lost its host is shown to every reader that it may concer
     expect ask("history b until=1970-01-01T00:00:09Z").is_empty()
     expect ask("hosts") == ["host c"]
   })
+}
+
+// ## Answers that are sent in several pieces
+
+const plenty = Room { runs: 1 << 30, discards: 1 << 30 }
+
+fn stamp(second: Int) -> Text { time.format(Moment.from_seconds(second)) }
+
+test "a long history is whole and in order, however many rows or bytes it has" {
+  (count, padding) = each(
+    (rows_per_piece - 1, 0),
+    (rows_per_piece, 0),
+    (2 * rows_per_piece + 1, 0),
+    (9, bytes_per_piece / 3),
+  )
+
+  // They arrive newest first, and each third one is an error.
+  texts = List.filled_by(count, i => "{i}{"x".repeat(padding)}")
+  severities = List.filled_by(count, i => if i % 3 == 0 { Severity.error } else { :debug })
+  events = List.filled_by(count, i => event("a", severities[i], texts[i], i)).reversed()
+  lines = List.filled_by(count, i => {
+    "run {stamp(i)} {stamp(i)} 1 {severities[i].name} user 10.0.0.9 - - - - {texts[i]}"
+  })
+
+  with_saved([events], plenty, () => {
+    expect ask("history a") == lines
+    expect ask("history a severity=error") == lines.filter(line => line.contains("error"))
+    expect ask("history a until={stamp(0)}") == lines[..1]
+  })
+}
+
+test "a long list of discards comes whole and in order, before the runs" {
+  days = List.filled_by(2 * rows_per_piece + 1, day => day * 86_400)
+  events = days.reversed().map(second => event("a", :debug, "{second}", second))
+  kept = event("a", :error, "fire")
+  with_saved([events + [kept]], Room { ..plenty, runs: kept.message.stored_size() }, () => {
+    lines = days.map(second => "discarded {stamp(second)} {stamp(second)} 1 debug")
+    expect ask("discarded a") == lines
+    expect ask("history a")
+      == lines + ["run {stamp(0)} {stamp(0)} 1 error user 10.0.0.9 - - - - fire"]
+  })
+}
+
+test "a long list of hosts has each once and in order, whether it has runs, discards or both" {
+  hosts = List.filled_by(2 * rows_per_piece + 1, i => "h{i}")
+  kept = hosts.filter(host => not host.ends_with("1")).map(host => event(host, :error, "x"))
+  lost = hosts.filter(host => not host.ends_with("2")).map(host => event(host, :debug, "x"))
+  with_saved(
+    [kept + lost],
+    Room { ..plenty, runs: kept.sum(one => one.message.stored_size()) },
+    () => {
+      expect ask("hosts") == hosts.sorted().map(host => "host {host}")
+    },
+  )
 }
 
 // ## Against the plain model
