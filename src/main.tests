@@ -1,10 +1,12 @@
 // These tests run the real main on a simulated network, disk and clock.
+import random
 import tasks
 import server/scenarios {
   checkpoint, close, connect_to, move_clock, power_loss, run_command, send_sigterm, set_disk_fault,
   wait, start, udp_connect_to, write_bytes, write_bytes_until,
 }
 import ./asking { ask }
+import ./model { Host, Model, Sent }
 import ./samples { moment }
 
 with scenarios
@@ -169,6 +171,75 @@ test "a smaller budget takes effect at the next start, least severe first" {
       "discarded 2027-01-02T00:00:00.000Z 2027-01-02T00:00:00.000Z 1 debug",
     ]
   })
+}
+
+test "a cut that takes many changes discards no more than it has to" {
+  scenarios.run(main, autostart: false, () => {
+    start("{arguments} --budget 128M".words().map(word => "{word}"))
+    connect_to("tcp", 5514)
+    flood(14, "chatty")
+    flood(15, "noisy")
+    expect ask("status")[1] == "runs 200"
+
+    send_sigterm()
+    start("{arguments} --budget 32M".words().map(word => "{word}"))
+    wait(1s)
+    expect ask("history noisy")
+      == ["discarded 2027-01-01T00:00:00.100Z 2027-01-01T00:00:00.199Z 100 debug"]
+    expect ask("discarded chatty")
+      == ["discarded 2027-01-01T00:00:00.100Z 2027-01-01T00:00:00.102Z 3 info"]
+    expect ask("status")[1] == "runs 97"
+  })
+}
+
+test "whichever way each message comes, and across power failures, the runs are the model's" (
+  seed: u64,
+) {
+  var rng = random.new(seed), plain = Model {}
+  with_server(() => {
+    for _ in 0..24 {
+      var sent = model.draw(edit rng)
+      if rng.below(2) == 0 and plain.runs.last() is some(previous) {
+        sent = Sent { ..previous.sent, when: sent.when }
+      }
+
+      send_drawn(sent, edit rng)
+      plain.record([sent], Int.max_value(), 0)
+      if rng.below(8) == 0 {
+        expect ask("status")[0] == "received {plain.runs.sum(run => run.times.size)}"
+        power_loss()
+        start([])
+      }
+    }
+
+    for host in Host.all {
+      runs =
+        plain.runs.filter(run => run.sent.host == host).sorted_by(run => model.latest(run.times))
+      expect ask("history {host.name}") == runs.map(run => run.line("127.0.0.1"))
+    }
+  })
+}
+
+fn send_drawn(sent: Sent, edit rng: random.Rng) {
+  priority = 8 + Int(sent.event().message.severity)
+  line = if rng.below(2) == 0 {
+    "<{priority}>1 {sent.when.moment()} {sent.host.name} - - - - {sent.text()}"
+  } else {
+    "<{priority}>{sent.when.moment()} {sent.host.name} {sent.text()}"
+  }
+
+  if sent.body is :truncated { return send_and_close("{line.size + 1} {line}") }
+  match rng.below(3) {
+    0 => send("udp", line)
+    1 => send_and_close("{line}\n")
+    else => send_and_close("{line.size} {line}")
+  }
+}
+
+fn send_and_close(bytes: [u8]) {
+  send("tcp", bytes)
+  close("tcp")
+  wait(200ms)
 }
 
 test "a run survives a power failure, and goes on" {

@@ -107,5 +107,15 @@ pub fn Model.unattributed_times(self, level: Level) -> List<Moment> {
   @unattributed.filter(discard => discard.level == level).flat_map(discard => discard.times)
 }
 
+pub fn ModelRun.line(self, sender: Str) -> Text {
+  ending = if @sent.body is :truncated { `\...` } else { "" }
+  "run {summary(@sent.level, @times)} user {sender} - - - - {@sent.text()}{ending}"
+}
+
+// Returns the fields that every line of a history has.
+pub fn summary(level: Level, times: [Moment]) -> Text {
+  "{time.format(earliest(times))} {time.format(latest(times))} {times.size} {level.name}"
+}
+
 pub fn earliest(times: [Moment]) -> Moment { times.min() else panic("there are no times") }
 pub fn latest(times: [Moment]) -> Moment { times.max() else panic("there are no times") }

@@ -6,7 +6,7 @@ import server/saved_state
 import server/scenarios { close, write_bytes, write_bytes_until }
 import ./asking { ask }
 import ./message { Event, Severity }
-import ./model { earliest, Host, latest, Level, Model, Sent, When }
+import ./model { Host, latest, Level, Model, Sent, summary, When }
 import ./samples { event }
 
 with scenarios
@@ -133,10 +133,6 @@ fn Filter.shows(self, level: Level, times: [Moment]) -> Bool {
     and times.any(at => @until is not some(until) or at <= until.moment())
 }
 
-fn summary(level: Level, times: [Moment]) -> Text {
-  "{time.format(earliest(times))} {time.format(latest(times))} {times.size} {level.name}"
-}
-
 fn discard_lines(plain: Model, host: Host, filter: Filter) -> List<Text> {
   totals = Level.all.reversed()
     .filter(level => filter.shows(level, plain.unattributed_times(level)))
@@ -152,10 +148,7 @@ fn run_lines(plain: Model, host: Host, filter: Filter) -> List<Text> {
   plain.kept()
     .filter(run => run.sent.host == host and filter.shows(run.sent.level, run.times))
     .sorted_by(run => latest(run.times))
-    .map(run => {
-      ending = if run.sent.body is :truncated { `\...` } else { "" }
-      "run {summary(run.sent.level, run.times)} user 10.0.0.9 - - - - {run.sent.text()}{ending}"
-    })
+    .map(run => run.line("10.0.0.9"))
 }
 
 fn compare_answers(batches: [List<Sent>], room: Room, filters: [Filter]) {
