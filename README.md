@@ -61,7 +61,7 @@ These are proved, taking the store's word for its tables:
 - After every change, the counts of the runs and of the discards add up to the number of messages saved. No batch moves a count to another severity, or to another host's or day's tally.
 - After each batch, the runs' computed sizes fit their room. No more is discarded than that takes: the last run to go wouldn't have fitted.
 - A discarded run's count and times join the tally for its own host, day and severity. When that record is full, the stalest tallies join their own severity's total, and no more of them than have to. The record's computed size is that of its rows.
-- The year inferred for December, in January, is the year just ended. No inferred date is later than next month, or more than ten months back.
+- A message whose timestamp is laid out as in `<34>Dec 31 23:59:58 `, and which arrives in January in `--zone`, gets the moment at which that zone showed that date and time in the year just ended. That's from its bytes to its event, and for any priority or none. No inferred date is later than next month, or more than ten months back.
 
 Each change is also checked as it's saved, for the counts and for the order of discards. Those checks are proved never to refuse a change that the server makes.
 

@@ -17,7 +17,7 @@ pub fn infer_year(month: time.Month, today: time.Date) -> Int {
 }
 
 // Returns none if the inferred year has no such day, as most have no February 29.
-pub fn infer_date(month: time.Month, day: Int, today: time.Date) -> time.Date? {
+fn infer_date(month: time.Month, day: Int, today: time.Date) -> time.Date? {
   claim if result is some(date) {
     date.year == infer_year(month, today) and date.month == month and date.day == day
   }
@@ -25,8 +25,39 @@ pub fn infer_date(month: time.Month, day: Int, today: time.Date) -> time.Date? {
   time.Date.of(infer_year(month, today), month, day)
 }
 
+// What an old-style timestamp says. The day may be one that the month doesn't have.
+pub data Stamp { month: time.Month, day: Int, time: time.TimeOfDay }
+
+// Whether `moment` is when the zone's clocks showed the stamp in that year. If they skipped it,
+// it's only near.
+pub spec fn Stamp.is_at(self, moment: Moment, year: Int, local_zone: Zone) -> Bool {
+  time.Date.of(year, @month, @day) is some(date) and {
+    local = zone.LocalTime { date, time: @time }
+    local.is_near(moment)
+      and (local_zone.shows(moment, local)
+        or every other: Moment { not local_zone.shows(other, local) })
+  }
+}
+
+// Returns the year that has just ended, if it's January in the zone. The calendar's first two
+// years are left out.
+pub spec fn year_just_ended(now: Moment, local_zone: Zone) -> Int? {
+  today = local_zone.to_local(now).date
+  if today.month == 1 and today.year > 1 { today.year - 1 } else { none }
+}
+
+// Returns none if the inferred year has no such day.
+pub fn Stamp.moment(self, local_zone: Zone, now: Moment) -> Moment? {
+  claim if @month == 12 and 1 <= @day <= 31 and year_just_ended(now, local_zone) is some(year) {
+    result is some(moment) and @is_at(moment, year, local_zone)
+  }
+
+  date = try infer_date(@month, @day, local_zone.to_local(now).date)
+  moment_of(zone.LocalTime { date, time: @time }, local_zone, now)
+}
+
 // When the clocks change, a local time can mean two moments. This takes the one nearer to `now`.
-pub fn moment_of(local: zone.LocalTime, local_zone: Zone, now: Moment) -> Moment {
+fn moment_of(local: zone.LocalTime, local_zone: Zone, now: Moment) -> Moment {
   match local_zone.to_moment(local) {
     :unique(moment) => moment
     :ambiguous(earlier, later) | :skipped(earlier, later) => {

@@ -44,6 +44,17 @@ test "both styles fold into one run, which spans New Year in the given zone" {
   })
 }
 
+test "a December message that arrives in January is found in the year just ended" {
+  device = each("udp", "tcp")
+  with_server("--zone America/New_York", () => {
+    move_clock(moment("2028-01-31T12:00:00Z") - Clock.now())
+    send(device, "<11>Dec  1 08:00:00 gate jam\n")
+    expect ask("history gate since=2027-12-01T00:00:00Z until=2027-12-31T23:59:59Z") == [
+      "run 2027-12-01T13:00:00.000Z 2027-12-01T13:00:00.000Z 1 error user 127.0.0.1 - - - - jam",
+    ]
+  })
+}
+
 test "TCP takes both framings, and its messages fold with those from UDP" {
   with_server(() => {
     send("tcp", "<11>1 - a - - - - jam\r\n21 <11>1 - a - ")

@@ -1,6 +1,7 @@
 // Makes an Event of whatever a device sends. Nothing is refused: what can't be understood is kept
 // as text, under the sender's address and the time that it arrived.
 import zone { Zone }
+import ./dating
 import ./message { Event, Facility, Message, Severity }
 import ./rfc3164
 import ./rfc5424
@@ -15,8 +16,27 @@ const line_endings = ascii_set("\r\n\0")
 
 pub data Arrival { sender: Text, time: Moment, is_truncated: Bool = false }
 
+// Whether the frame's first `size` bytes are a priority, such as "<34>", or else there are none.
+spec fn is_priority(frame: [u8], size: Int) -> Bool {
+  size == 0
+    or (3 <= size <= frame.size
+      and frame[0] == '<'
+      and frame[size - 1] == '>'
+      and frame[1..size - 1].parse_digits(10) is some(code)
+      and code <= 191)
+}
+
 // Returns none only if the frame has nothing in it but line endings.
 pub fn event_of(frame: [u8], arrival: Arrival, local_zone: Zone) -> Event? {
+  // A December message received in January is dated to the year just ended.
+  claim every size in 0..=5 {
+    if is_priority(frame, size)
+        and rfc3164.december_stamp(frame[size..]) is some(stamp)
+        and dating.year_just_ended(arrival.time, local_zone) is some(year) {
+      result is some(event) and stamp.is_at(event.time, year, local_zone)
+    }
+  }
+
   line = frame[..(try frame.find_last_where(byte => not line_endings.has(byte))) + 1]
   (priority, body) = cut_priority(line) else (default_priority, line)
   defaults = Event {

@@ -116,6 +116,32 @@ test "a December message received in January is dated to the year just ended" {
   expect dated("Dec {day} 23:59:59", received) == "2026-12-{day} 23:59:59"
 }
 
+test "so is one whose timestamp isn't laid out as the RFC has it" {
+  stamp = each("DEC 1 08:00:00", "dec 01 08:00", " Dec  1 08:00:00:", "Dec  1 08:00:00.000:")
+  expect dated(stamp, "2027-01-06T12:00:00Z") == "2026-12-01 08:00:00"
+}
+
+type SecondsIntoCentury = Int where 0 <= it <= 100 * 365 * 86_400
+type SecondsLate = Int where -27 * 86_400 <= it <= 300 * 86_400
+
+test "a message from the last 300 days, or the next 27, gets its own date and time back" (
+  since_2000: SecondsIntoCentury,
+  delay: SecondsLate,
+) {
+  sent = moment("2000-01-01T00:00:00Z") + 1s * since_2000
+  for rule in ["UTC0", berlin, "<+14>-14", "<-12>12", "NZST-12NZDT,M9.5.0,M4.1.0/3"] {
+    local_zone = zone.parse_posix(rule) else panic("not a zone")
+    frame = local_zone.format("<13>%b %e %T gate up", sent)
+    event = event_of(frame, Arrival { sender: "10.0.0.9", time: sent + 1s * delay }, local_zone)
+      else panic("the frame is empty")
+
+    // The hour that happens twice looks the same both times, so this compares what the clocks
+    // showed.
+    expect local_zone.to_local(event.time) == local_zone.to_local(sent)
+    expect event.message.host == "gate"
+  }
+}
+
 test "a clock that reaches New Year early is dated to the year about to begin" {
   expect dated("Jan  1 00:00:05", "2026-12-31T23:59:58Z") == "2027-01-01 00:00:05"
 }

@@ -6,15 +6,44 @@
 import addr
 import time
 import zone { Zone }
-import ./dating
+import ./dating { Stamp, year_just_ended }
 import ./message { Event, host_name }
 import ./printable { escape }
 
 const name_bytes = ascii_set_where(c => c is 'a'..='z' | 'A'..='Z' | '0'..='9' | '.' | '-' | '_')
 
+// The timestamp, if `body` begins with one in December that's laid out as the RFC has it:
+// "Dec 31 23:59:58 " or "Dec  1 23:59:58 ".
+pub spec fn december_stamp(body: [u8]) -> Stamp? {
+  if body.size < 16 or not body.starts_with("Dec ") or body[6] != ' ' or body[15] != ' ' {
+    return none
+  }
+
+  digits = if body[4] == ' ' { body[5..6] } else { body[4..6] }
+  clock = body[7..15]
+  if digits.has(' ') or clock.has(' ') or not clock[7].is_digit() { return none }
+  day = try digits.parse_digits(10)
+  if 1 <= day <= 31 {
+    Stamp { month: 12, day, time: try time.TimeOfDay.parse(clock) }
+  } else {
+    none
+  }
+}
+
+// The claims on December would say nothing if no real timestamp had that layout.
+pub proof fn usual_stamps_are_covered() {
+  claim december_stamp("Dec 31 23:59:58 gate up") is some(stamp) and stamp.day == 31
+  claim december_stamp("Dec  1 00:00:00 gate up") is some(stamp) and stamp.day == 1
+}
+
 // `event` starts with the time of arrival and the sender's address, which stand if `body` has no
 // time or no host.
 pub fn parse(body: [u8], take event: Event, local_zone: Zone) -> Event {
+  claim if december_stamp(body) is some(stamp)
+      and year_just_ended(old event.time, local_zone) is some(year) {
+    stamp.is_at(result.time, year, local_zone)
+  }
+
   var rest = body
 
   // With no timestamp, the first word is likelier to be text than a host (RFC 3164, 4.3.2).
@@ -47,21 +76,27 @@ fn cut_word(bytes: [u8]) -> ([u8], [u8]) {
 }
 
 fn cut_timestamp(bytes: [u8], now: Moment, local_zone: Zone) -> (Moment, [u8])? {
-  (first, after_first) = cut_word(bytes)
+  if cut_stamp(bytes) is some((stamp, rest)) { return (try stamp.moment(local_zone, now), rest) }
 
   // Relays such as rsyslog put an RFC 3339 time in an old-style header.
-  if time.parse(first) is some(stated) { return (stated, after_first) }
+  (first, rest) = cut_word(bytes)
+  (try time.parse(first), rest)
+}
 
-  month_index = try time.month_names.find_where(name => first.equals_no_case_ascii(name[..3]))
-  (day, after_day) = cut_word(after_first)
+fn cut_stamp(bytes: [u8]) -> (Stamp, [u8])? {
+  claim if december_stamp(bytes) is some(stamp) { result is some((found, _)) and found == stamp }
+
+  (month, after_month) = cut_word(bytes)
+  month_index = try time.month_names.find_where(name => month.equals_no_case_ascii(name[..3]))
+  (day, after_day) = cut_word(after_month)
   (clock, rest) = cut_word(after_day)
-  today = local_zone.to_local(now).date
-  local = zone.LocalTime {
-    date: try dating.infer_date(month_index + 1, try day.parse_digits(10), today),
+  stamp = Stamp {
+    month: month_index + 1,
+    day: try day.parse_digits(10),
     time: try time.TimeOfDay.parse(clock.strip_suffix(":") else clock),
   }
 
-  (dating.moment_of(local, local_zone, now), rest)
+  (stamp, rest)
 }
 
 // The host may be missing, so this takes only a word that looks like a usual name or an address.
