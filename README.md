@@ -69,4 +69,5 @@ These are only tested:
 - Parsing, time zones, TCP framing and escaping.
 - The answers that readers get, which are compared with a plain model on drawn messages and filters.
 - Crashes, power failures, a full disk, shutdown and concurrent senders, in simulation.
+- That a row takes no more of the disk than its computed size, which is measured in the store's own files. That size is proved to count every text of a message.
 - The folder's real size, which test/flood.py watches while it floods the built server.

@@ -61,12 +61,32 @@ pub data Message {
   is_truncated: Bool = false,
 }
 
-// Covers a run's key, its tally and the store's own bytes around each field.
+// Covers a run's key, its tally and the store's own bytes around each field. budget.tests measures
+// that it does.
 const run_overhead = 192
+
+// This names every field, so that a new one can't be left out of the budget unnoticed.
+spec fn Message.text_size(self) -> Int {
+  Message {
+    host,
+    sender,
+    facility: _,
+    severity: _,
+    app,
+    process,
+    message_id,
+    structured_data,
+    text,
+    is_truncated: _,
+  } = self
+
+  [host, sender, app, process, message_id, structured_data, text].sum(field => field.size)
+}
 
 // The most that a run of this message takes in the store's file. Its host is there twice.
 pub fn Message.stored_size(self) -> Int {
   claim result > 0
+  claim result == run_overhead + @text_size() + @host.size
 
   header = 2 * @host.size + @sender.size + @app.size + @process.size + @message_id.size
   run_overhead + header + @structured_data.size + @text.size
