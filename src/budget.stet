@@ -13,11 +13,20 @@ pub type Budget = Size where it >= 32 << 20
 pub fn parse(text: Str) -> Budget? { Budget.of(try settings.SizeBase.binary.parse_size(text)) }
 
 pub fn room_in(budget: Budget) -> Room {
+  claim result.runs + result.discards == budget / 5
+  claim 7 * result.discards <= result.runs < 7 * result.discards + 8
+
   rows = budget / 5
   Room { runs: rows - rows / 8, discards: rows / 8 }
 }
 
-pub fn max_journal_size(budget: Budget) -> Size { budget / 5 * 2 }
+pub fn max_journal_size(budget: Budget) -> Size {
+  // A rewrite leaves room in the journal, and two full journals leave a fifth of the budget spare.
+  claim result >= 2 * (room_in(budget).runs + room_in(budget).discards)
+  claim 2 * result + budget / 5 <= budget
+
+  budget / 5 * 2
+}
 
 // The store holds its rows in memory too, and refuses even an error once memory is short. This
 // allows for rows at twice their stored size, an older snapshot of them, and a full inbox.

@@ -5,12 +5,19 @@ import io
 import server/rules
 import ./budget { Budget }
 import ./inbox { Inbox }
-import ./state { database, Room }
+import ./state { database, Room, State }
 
 const bytes_per_shrink = 256 << 10
 
 // Runs until the inbox is closed and empty. `folder` is the store's.
 pub fn run(folder: Path, disk_budget: Budget) {
+  // Nothing is discarded to fit any less room than the budget gives.
+  claim before State.record(_, _, _, given) { given == budget.room_in(disk_budget) }
+  claim before State.shrink_to(_, given) {
+    given.runs >= budget.room_in(disk_budget).runs
+      and given.discards >= budget.room_in(disk_budget).discards
+  }
+
   room = budget.room_in(disk_budget)
   keep_trying(() => shrink_in_steps(room))  // The budget may be smaller than at the last start.
   loop {
