@@ -62,11 +62,12 @@ These are proved, taking the store's word for its tables:
 - After each batch, the runs' computed sizes fit their room. The writer always gives them the budget's own share, or at a cut in the budget no less. No more is discarded than that takes: the last run to go wouldn't have fitted.
 - A discarded run's count and times join the tally for its own host, day and severity. When that record is full, the stalest tallies join their own severity's total, and no more of them than have to. The record's computed size is that of its rows.
 - A message whose timestamp is laid out as in `<34>Dec 31 23:59:58 `, and which arrives in January in `--zone`, gets the moment at which that zone showed that date and time in the year just ended. That's from its bytes to its event, and for any priority or none. No inferred date is later than next month, or more than ten months back.
+- No field of a received message has a line ending or any other character that could control a terminal.
 
 Each change is also checked as it's saved, for the counts and for the order of discards. Those checks are proved never to refuse a change that the server makes.
 
 These are only tested:
-- Parsing, time zones, TCP framing and escaping.
+- Parsing, time zones, TCP framing, and that escaping loses nothing.
 - The answers that readers get, which are compared with a plain model on drawn messages and filters.
 - Crashes, power failures, a full disk, shutdown and concurrent senders, in simulation.
 - That a row takes no more of the disk than its computed size, which is measured in the store's own files. That size is proved to count every text of a message.

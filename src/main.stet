@@ -19,6 +19,9 @@ import ./writer
 
 const program: Literal = "syslog-receiver"
 
+// Nothing that a sender writes can end a line of an answer, or control a terminal.
+claim before Inbox.put(event) { event.message.is_printable() }
+
 data Options is cli.Cli {
   listen: net.Address,  // where devices send syslog, by UDP or TCP
   read_port: net.Port,  // where readers connect, on this machine

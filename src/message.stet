@@ -1,5 +1,6 @@
 // The one form that both styles of syslog message are normalized to.
 import addr
+import ./printable { escape, is_printable }
 
 // A higher rank is more severe. The cases are in the order of their codes on the wire.
 pub table Severity | rank: Int {
@@ -65,8 +66,8 @@ pub data Message {
 // that it does.
 const run_overhead = 192
 
-// This names every field, so that a new one can't be left out of the budget unnoticed.
-spec fn Message.text_size(self) -> Int {
+// This names every field, so that the claims can't miss a new one.
+spec fn Message.texts(self) -> [Text] {
   Message {
     host,
     sender,
@@ -80,16 +81,20 @@ spec fn Message.text_size(self) -> Int {
     is_truncated: _,
   } = self
 
-  [host, sender, app, process, message_id, structured_data, text].sum(field => field.size)
+  [host, sender, app, process, message_id, structured_data, text]
 }
 
 // The most that a run of this message takes in the store's file. Its host is there twice.
 pub fn Message.stored_size(self) -> Int {
   claim result > 0
-  claim result == run_overhead + @text_size() + @host.size
+  claim result == run_overhead + @texts().sum(field => field.size) + @host.size
 
   header = 2 * @host.size + @sender.size + @app.size + @process.size + @message_id.size
   run_overhead + header + @structured_data.size + @text.size
+}
+
+pub spec fn Message.is_printable(self) -> Bool {
+  every field in @texts() { is_printable(field) }
 }
 
 pub data Event { message: Message, time: Moment }
@@ -102,7 +107,16 @@ const host_bytes = ascii_set_where(c => c is '!'..='~' and c is not '\\' | '=')
 // Gives each host one spelling, for filing its messages and for looking them up. Returns none if
 // `word` can't be a host.
 pub fn host_name(word: [u8]) -> Text? {
-  if addr.parse(word) is some(address) { return "{address.unmapped()}" }
+  claim if result is some(name) { is_printable(name) }
+
+  if addr.parse(word) is some(address) { return address_text(address) }
   is_name = 1 <= word.size <= max_host_size and word.all(byte => host_bytes.has(byte))
   if is_name { word.lower_ascii().utf8_lossy() } else { none }
+}
+
+// An IPv4 address is written the same way even if it came in IPv6 form.
+pub fn address_text(address: addr.Addr) -> Text {
+  claim is_printable(result)
+
+  escape("{address.unmapped()}")  // There's nothing to escape, but the library doesn't claim so.
 }

@@ -3,6 +3,7 @@
 import zone { Zone }
 import ./dating
 import ./message { Event, Facility, Message, Severity }
+import ./printable { is_printable }
 import ./rfc3164
 import ./rfc5424
 
@@ -36,6 +37,8 @@ pub fn event_of(frame: [u8], arrival: Arrival, local_zone: Zone) -> Event? {
       result is some(event) and stamp.is_at(event.time, year, local_zone)
     }
   }
+
+  claim if is_printable(arrival.sender) and result is some(event) { event.message.is_printable() }
 
   line = frame[..(try frame.find_last_where(byte => not line_endings.has(byte))) + 1]
   (priority, body) = cut_priority(line) else (default_priority, line)

@@ -39,6 +39,7 @@ pub proof fn usual_stamps_are_covered() {
 // `event` starts with the time of arrival and the sender's address, which stand if `body` has no
 // time or no host.
 pub fn parse(body: [u8], take event: Event, local_zone: Zone) -> Event {
+  claim if (old event).message.is_printable() { result.message.is_printable() }
   claim if december_stamp(body) is some(stamp)
       and year_just_ended(old event.time, local_zone) is some(year) {
     stamp.is_at(result.time, year, local_zone)

@@ -9,6 +9,10 @@ const byte_order_mark = "\u{feff}"
 
 // Returns none if `body` isn't in this style. What it leaves out is taken from `defaults`.
 pub fn parse(body: [u8], defaults: Event) -> Event? {
+  claim if defaults.message.is_printable() and result is some(event) {
+    event.message.is_printable()
+  }
+
   (stamp, after_stamp) = try cut_field(try body.strip_prefix("1 "))
   (host, after_host) = try cut_field(after_stamp)
   (app, after_app) = try cut_field(after_host)

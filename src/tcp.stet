@@ -5,6 +5,7 @@ import zone { Zone }
 import server/listener { Connection }
 import ./framing { Frame, Framer }
 import ./inbox { Inbox }
+import ./message { address_text }
 import ./normalize { Arrival, max_message_size }
 
 const bytes_per_read = 16 << 10
@@ -43,6 +44,11 @@ fn read_more(edit connection: Connection, framer: Framer) -> List<u8> {
 }
 
 fn accept(frame: Frame, sender: addr.Addr, local_zone: Zone) {
-  arrival = Arrival { sender: "{sender}", time: Clock.now(), is_truncated: frame.is_truncated }
+  arrival = Arrival {
+    sender: address_text(sender),
+    time: Clock.now(),
+    is_truncated: frame.is_truncated,
+  }
+
   if normalize.event_of(frame.bytes, arrival, local_zone) is some(event) { Inbox.put(event) }
 }

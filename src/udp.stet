@@ -3,6 +3,7 @@ import error
 import net
 import zone { Zone }
 import ./inbox { Inbox }
+import ./message { address_text }
 import ./normalize { Arrival, max_message_size }
 
 // Receives until the task is canceled.
@@ -22,6 +23,6 @@ pub fn receive(socket: net.Socket, local_zone: Zone) {
 
 fn accept(datagram: [u8], peer: net.Peer, local_zone: Zone) {
   endpoint = peer.endpoint() else panic("main refuses a Unix socket")
-  arrival = Arrival { sender: "{endpoint.address.unmapped()}", time: Clock.now() }
+  arrival = Arrival { sender: address_text(endpoint.address), time: Clock.now() }
   if normalize.event_of(datagram, arrival, local_zone) is some(event) { Inbox.put(event) }
 }
