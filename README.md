@@ -58,6 +58,7 @@ A host has a `discarded` line for each day and severity. When that record fills 
 These are proved, taking the store's word for its tables:
 - After each batch, and after a cut in the budget, nothing stored is less severe than anything that was just discarded, even if that arrived in the same batch. So no error goes while a debug message remains. Of equally severe runs, the oldest goes first.
 - A message folds if, and only if, it's identical to its host's previous one, isn't truncated, and that one's run is still stored. That adds one to the run's count and leaves it with the earliest and latest times. Any other message begins a run, and no other run changes.
+- Messages leave the inbox once each, in order. The writer tries to save each batch that it takes, and a batch that's tried again isn't counted twice.
 - After every change, the counts of the runs and of the discards add up to the number of messages saved. No batch moves a count to another severity, or to another host's or day's tally.
 - After each batch, the runs' computed sizes fit their room. The writer always gives them the budget's own share, or at a cut in the budget no less. No more is discarded than that takes: the last run to go wouldn't have fitted.
 - A discarded run's count and times join the tally for its own host, day and severity. When that record is full, the stalest tallies join their own severity's total, and no more of them than have to. The record's computed size is that of its rows.

@@ -15,6 +15,7 @@ const max_batch_bytes = 256 << 10
 pub shared port Inbox = Waiting { put, take_batch, close, has_room, has_events, is_closed }
 
 pub type Waiting { events: Deque<Event> = Deque(), bytes: Int = 0, closed: Bool = false }
+  claim @bytes == @events.items().sum(event => event.message.stored_size())
 
 pub fn new() -> Waiting { Waiting {} }
 
@@ -24,12 +25,18 @@ const emptied = tasks.Notify.new()
 // This never waits or refuses, so a receiver that's canceled can't drop what it has already read.
 // Receivers call `wait_for_room` before they read more.
 pub fn Waiting.put(edit self, take event: Event) {
+  claim @events.items() == (old @events).items() + [old event]
+
   @bytes += event.message.stored_size()
   @events.push_back(event)
   filled.wake_all()
 }
 
 pub fn Waiting.take_batch(edit self) -> List<Event> {
+  // It takes the oldest events, and none is lost, repeated or moved.
+  claim result + @events.items() == (old @events).items()
+  claim result.is_empty() == (old @events).is_empty()
+
   var batch = List<Event>(), batch_bytes = 0
   while batch_bytes < max_batch_bytes {
     event = @events.pop_front() else break

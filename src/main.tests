@@ -276,6 +276,17 @@ test "messages wait for a full disk, and are then saved once" {
   })
 }
 
+test "a batch whose sync fails is counted once" {
+  with_server(() => {
+    send("udp", "<11>1 - a - - - - jam")
+    set_disk_fault(:error)
+    send("udp", "<11>1 - a - - - - jam")
+    set_disk_fault(:ok)
+    wait(30s)
+    expect history("a") == ["2 jam"]
+  })
+}
+
 test "a shutdown saves what has arrived" {
   with_server(() => {
     set_disk_fault(:slow(2s))

@@ -5,6 +5,7 @@ import io
 import server/rules
 import ./budget { Budget }
 import ./inbox { Inbox }
+import ./message { Event }
 import ./state { database, Room, State }
 
 const bytes_per_shrink = 256 << 10
@@ -18,16 +19,27 @@ pub fn run(folder: Path, disk_budget: Budget) {
       and given.discards >= budget.room_in(disk_budget).discards
   }
 
+  // Each batch that leaves the inbox is saved.
+  claim after inbox.next_batch() returned some(batch) { save(batch: batch) called }
+
   room = budget.room_in(disk_budget)
   keep_trying(() => shrink_in_steps(room))  // The budget may be smaller than at the last start.
   loop {
     keep_trying(() => limit_journal(folder, budget.max_journal_size(disk_budget)))
     batch = inbox.next_batch() else return
-    position = database.state().received
-    keep_trying(() => {
-      database.change(rules.no_caller(), (state, _) => state.record(position, batch, room))
-    })
+    save(database.state().received, batch, room)
   }
+}
+
+fn save(position: Int, batch: [Event], room: Room) {
+  // Every try gives the same position, so at most one of them counts the batch.
+  claim before State.record(_, at, events, given) {
+    at == position and events == batch and given == room
+  }
+
+  keep_trying(() => {
+    database.change(rules.no_caller(), (state, _) => state.record(position, batch, room))
+  })
 }
 
 // The store limits the size of a change, so a large cut takes many.
