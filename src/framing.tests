@@ -34,6 +34,29 @@ test "a message that's cut off is marked" {
   expect describe(framer.finish(was_closed: false)) == "<1>a…"
 }
 
+data Framed { body: List<u8>, is_counted: Bool }
+
+test "any messages come out as they went in, in either framing and split anywhere" (
+  messages: List<Framed>,
+  piece_size: u8,
+  max_size: u8,
+) {
+  limit = max_prefix_size + Int(max_size) % 8
+  var stream = List<u8>(), expected = List<Frame>()
+  for message in messages {
+    body = message.body.filter(byte => message.is_counted or byte is not '\n' | 0)
+    bytes = concat(["<1>", body])
+    stream.append(
+      if message.is_counted { concat(["{bytes.size} ", bytes]) } else { concat([bytes, "\n"]) }
+    )
+    expected.push(Frame { bytes: bytes.first_items(limit), is_truncated: bytes.size > limit })
+  }
+
+  var framer = Framer(limit), frames = List<Frame>()
+  for piece in stream.chunks(Int(piece_size) + 1) { frames.append(framer.feed(piece)) }
+  expect frames == expected and framer.is_between_frames()
+}
+
 test "counted messages may hold any bytes" (bodies: List<List<u8>>) {
   var framer = Framer(1 << 20)
   messages = bodies.map(body => concat(["<1>", body]))

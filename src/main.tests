@@ -81,6 +81,14 @@ test "a message that stalls is kept as far as it came" {
   })
 }
 
+test "a last line needs no ending if the device closes, but a counted message needs all its bytes" {
+  with_server(() => {
+    send_and_close("<11>1 - a - - - - jam")
+    send_and_close("22 <11>1 - a - - - - jam")
+    expect history("a") == ["1 jam", `1 jam\...`]
+  })
+}
+
 test "devices that send at once are all counted, while a reader watches" {
   with_server(() => {
     simulate(only: [], () => tasks.each_index(4, i => {
@@ -200,6 +208,29 @@ test "a cut that takes many changes discards no more than it has to" {
     expect ask("discarded chatty")
       == ["discarded 2027-01-01T00:00:00.100Z 2027-01-01T00:00:00.102Z 3 info"]
     expect ask("status")[1] == "runs 97"
+  })
+}
+
+test "a smaller budget shrinks the record of discards too, and keeps its counts and times" {
+  scenarios.run(main, autostart: false, () => {
+    start("{arguments} --budget 64M".words().map(word => "{word}"))
+    connect_to("tcp", 5514)
+    flood(11, "gate")
+    flood(11, "door")
+
+    // These are all discarded. At 32M, the record only has room for 2,389 of their tallies.
+    hosts = List.filled_by(3_000, i => i.zero_pad(255))
+    send("tcp", hosts.map(host => "<15>1 2027-01-02T00:00:00Z {host} - - - - x\n").join(""))
+    wait(1s)
+    expect ask("discarded nobody").is_empty()
+
+    send_sigterm()
+    start("{arguments} --budget 32M".words().map(word => "{word}"))
+    wait(1s)
+    times = "2027-01-02T00:00:00.000Z 2027-01-02T00:00:00.000Z"
+    total = "unattributed {times} 611 debug"
+    expect ask("history {hosts[610]}") == [total]
+    expect ask("history {hosts[611]}") == [total, "discarded {times} 1 debug"]
   })
 }
 

@@ -12,6 +12,8 @@ expect parse_request("history") fails :bad_host
 expect parse_request("history severity=error") fails :bad_host
 expect parse_request("history a error") fails :bad_filter
 expect parse_request("history a since=today") fails :bad_time
+expect parse_request("history a until=today") fails :bad_time
+expect parse_request("history a level=error") fails :bad_filter
 expect parse_request("history a severity=3") fails :bad_severity
 
 expect parse_request(
