@@ -89,8 +89,15 @@ pub spec fn Discards.has_same_origin(self, was: Discards) -> Bool {
   @by_host.has_same_origin(was.by_host) and @unattributed.has_same_origin(was.unattributed)
 }
 
-// How many more messages above this rank are counted than in `before`, which is from earlier in the
-// same change.
+// How many more messages are counted than in `before`, which is from earlier in the same change.
+pub fn Discards.growth_since(self, before: Discards) -> i128 {
+  claim if @has_same_origin(before) { result == @message_count() - before.message_count() }
+
+  @by_host.total_change(before.by_host, discard => discard.tally.count)
+    + @unattributed.total_change(before.unattributed, discard => discard.tally.count)
+}
+
+// The same, for just the messages above this rank.
 pub fn Discards.growth_above(self, rank: Int, before: Discards) -> i128 {
   claim if @has_same_origin(before) { result == @count_above(rank) - before.count_above(rank) }
 

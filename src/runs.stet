@@ -128,6 +128,15 @@ spec fn Runs.lost_last(self, was: Runs, last: RunKey, max_bytes: Int) -> Bool {
     }
 }
 
+// How many more messages are stored than in `before`, which is from earlier in the same change.
+pub fn Runs.growth_since(self, before: Runs) -> i128 {
+  claim if @rows.has_same_origin(before.rows) {
+    result == @message_count() - before.message_count()
+  }
+
+  @rows.total_change(before.rows, run => run.tally.count)
+}
+
 // Returns the rank of the least severe run, if there is any run.
 pub fn Runs.least_rank(self) -> Int? {
   claim every key: RunKey {

@@ -39,23 +39,14 @@ pub State is saved_state.Stored {
       least_severe_counted,
     )
 
-    stored = rows.total_change(before.runs.rows, run => run.tally.count)
-    by_host = after.discards.by_host.total_change(before.discards.by_host, it => it.tally.count)
-    unattributed =
-      after.discards.unattributed.total_change(before.discards.unattributed, it => it.tally.count)
-    adds_up = stored + by_host + unattributed == i128(after.received) - i128(before.received)
+    growth = after.runs.growth_since(before.runs) + after.discards.growth_since(before.discards)
+    adds_up = growth == i128(after.received) - i128(before.received)
     tx.guard_rule("each message is stored or counted as discarded, once", adds_up)
 
     if not tx.skips_proof {
       proved require if before.is_valid() { after.is_valid() }
       proved require if before.is_valid() { least_severe_went }
       proved require if before.is_valid() { least_severe_counted }
-      prove if after.has_same_origin(before) {
-        stored == after.runs.message_count() - before.runs.message_count()
-          and by_host + unattributed
-            == after.discards.message_count() - before.discards.message_count()
-      }
-
       proved require if before.is_valid() { adds_up }
     }
   }
