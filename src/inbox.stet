@@ -50,6 +50,8 @@ pub fn Waiting.take_batch(edit self) -> List<Event> {
 }
 
 pub fn Waiting.close(edit self) {
+  claim @events.items() == (old @events).items()
+
   @closed = true
   filled.wake_all()
 }
@@ -66,6 +68,9 @@ pub fn wait_for_room(transport: Transport) -> Bool {
 // Waits for the oldest events. Returns none once the inbox is empty, and either it's closed or the
 // task is canceled.
 pub fn next_batch() -> List<Event>? {
+  claim Inbox.take_batch.calls.size <= 1
+  claim every Inbox.take_batch() returned batch { result == batch }
+
   _ = filled.wait_until(() => Inbox.has_events() or Inbox.is_closed())
   if Inbox.has_events() { Inbox.take_batch() } else { none }
 }
