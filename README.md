@@ -55,21 +55,32 @@ Times are in UTC, and a missing field is `-`. A backslash is written as `\\`, an
 A host has a `discarded` line for each day and severity. When that record fills too, its stalest lines join the `unattributed` totals, which may be any host's.
 
 ## What's proved, and what's tested
-These are proved, taking the store's word for its tables:
-- After each batch, and after a cut in the budget, nothing stored is less severe than anything that was just discarded, even if that arrived in the same batch. So no error goes while a debug message remains. Of equally severe runs, the oldest goes first.
-- A message folds if, and only if, it's identical to its host's previous one, isn't truncated, and that one's run is still stored. That adds one to the run's count and leaves it with the earliest and latest times. Any other message begins a run, and no other run changes.
-- Messages leave the inbox once each, in order. The writer tries to save each batch that it takes, and a batch that's tried again isn't counted twice.
-- After every change, the counts of the runs and of the discards add up to the number of messages saved. No batch moves a count to another severity, or to another host's or day's tally.
-- After each batch, the runs' computed sizes fit their room. The writer always gives them the budget's own share, or at a cut in the budget no less. No more is discarded than that takes: the last run to go wouldn't have fitted.
-- A discarded run's count and times join the tally for its own host, day and severity. When that record is full, the stalest tallies join their own severity's total, and no more of them than have to. The record's computed size is that of its rows.
-- A message whose timestamp is laid out as in `<34>Dec 31 23:59:58 `, and which arrives in January in `--zone`, gets the moment at which that zone showed that date and time in the year just ended. That's from its bytes to its event, and for any priority or none. No inferred date is later than next month, or more than ten months back.
-- No field of a received message has a line ending or any other character that could control a terminal.
+The proofs take the libraries' word for the store's tables and for time zones. They're about calls that return, and about a folder that only this server has written.
 
-Each change is also checked as it's saved, for the counts and for the order of discards. Those checks are proved never to refuse a change that the server makes.
+**Folding**
+- A message folds if, and only if, it's identical to its host's previous one, isn't truncated, and that one's run is still stored. That adds one to the run's count and leaves it with the earliest and latest times. Any other message begins a run, and no other run changes.
+
+**Discarding**, after each batch and each step of a cut in the budget
+- Nothing stored is less severe than anything that was just discarded, even if that arrived in the same batch. So no error goes while a debug message remains. Of equally severe runs, the oldest goes first.
+- The runs' computed sizes fit their room, and the last run to go wouldn't have fitted. That room is never less than the budget's share. That the steps of a cut get down to that share is only tested.
+- A discarded run's count and times join the tally for its own host, day and severity. When that record is full, the stalest tallies join their own severity's total, and no more of them than have to. The record's computed size is that of its rows.
+
+**Counting**
+- After every change, the counts of the runs and of the discards add up to the number of messages saved. No count moves to another severity, or to another host's or day's tally.
+- Messages leave the inbox once each and in order, and the writer starts to save each batch that it takes. However often that's tried, the batch is counted at most once. That the save goes through is only tested.
+
+**Dating**
+- A message that begins as `<34>Dec 31 23:59:58 ` does, with any priority or none, and that arrives in January in the zone, is dated to that day and time in the year just ended. (If the zone's clocks skipped that time, it's only proved to be within eight days.) The proof goes from the message's bytes to its time. Other layouts of a timestamp are only tested, and so is passing on the clock and `--zone`.
+- The year that's inferred for any month puts it no later than next month, and no more than ten months back. That a message from another month than December ends up in that year is only tested.
+
+**Printing**
+- No field of a received message has a line ending, or any other character that could control a terminal. Joining the fields into a line is only tested.
+
+Each change is also checked as it's saved, for the counts and for the order of discards. Those checks are proved to pass for every change that the server makes.
 
 These are only tested:
-- Parsing, time zones, TCP framing, and that escaping loses nothing.
-- The answers that readers get, which are compared with a plain model on drawn messages and filters.
+- The rest of parsing, TCP framing, and that escaping loses nothing.
+- The answers that readers get. They're compared with a plain model (src/model.tests) on drawn messages and filters, and long ones are checked for their order and for coming from one snapshot.
 - Crashes, power failures, a full disk, shutdown and concurrent senders, in simulation.
-- That a row takes no more of the disk than its computed size, which is measured in the store's own files. That size is proved to count every text of a message.
+- That a row takes no more of the disk than its computed size. A run's is proved to count all of its texts, but the store's own bytes are only measured (src/budget.tests).
 - The folder's real size, which test/flood.py watches while it floods the built server.
