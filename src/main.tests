@@ -64,6 +64,14 @@ test "TCP takes both framings, and its messages fold with those from UDP" {
   })
 }
 
+test "a line that only resembles a length doesn't swallow the errors after it" {
+  with_server(() => {
+    send("tcp", "404 <html>not found</html>\n<11>1 - db - - - - disk failed\n")
+    expect history("db severity=error") == ["1 disk failed"]
+    expect history("127.0.0.1") == ["1 404 <html>not found</html>"]
+  })
+}
+
 test "a device that's silent for a day keeps its connection" {
   with_server(() => {
     send("tcp", "<11>1 - a - - - - jam\n")
