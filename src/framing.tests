@@ -63,3 +63,38 @@ test "counted messages may hold any bytes" (bodies: List<List<u8>>) {
   stream = messages.flat_map(message => concat(["{message.size} ", message]))
   expect framer.feed(stream) == messages.map(bytes => Frame { bytes })
 }
+
+// The pieces of lines that come close to a length and a priority.
+table Piece | text: Str {
+  zero      | "0"
+  seven     | "7"
+  space     | " "
+  length    | "12 "
+  open      | "<"
+  close     | ">"
+  priority  | "<13>"
+  word      | "html"
+}
+
+// Whether it begins as a counted message does: a length, a space, and a priority that fits in it.
+fn looks_counted(line: Str) -> Bool {
+  (length, rest) = line.cut(' ')
+  (opening, after) = (rest else "").cut('>')
+  code = opening.strip_prefix("<") else return false
+  after is not none
+    and code.size <= 3
+    and code.parse_digits(10) is not none
+    and not length.starts_with("0")
+    and length.parse_digits(10) is some(size)
+    and size >= "<{code}>".size
+}
+
+test "any other line comes out whole, and so does the message after it" {
+  var lines: List<Text> = [""]
+  for _ in 0..5 {
+    lines = lines.flat_map(line => Piece.all.map(piece => "{line}{piece.text}"))
+    for line in lines {
+      if not looks_counted(line) { expect split("{line}\n<1>a\n", 1) == [line, "<1>a"] }
+    }
+  }
+}
