@@ -27,6 +27,7 @@
 - Of equally severe runs, the one that arrived first is discarded first, and it goes whole.
 - A discarded run is counted under the day, in UTC, of its last time. An answer has the `unattributed` lines and then the host's by day, each from the least severe to the most. Runs with the same last time are in the order that they began.
 - A time filter includes both of its ends. A run or a discard line that overlaps it is shown with its whole count.
+- Over TCP, a number is a message's length only if a space and a priority follow it, as in `9 <13>hello`. Anything else is a line.
 - A TCP message is truncated if it's over 64 KiB, stalls for a minute or is cut off. Truncated messages never fold.
 - A clean shutdown takes up to 15 seconds to read what has arrived by TCP, and saves all that it has read. A crash loses what wasn't saved yet.
 - If the disk is slow, or fills before the budget does, messages wait in memory and TCP senders are held back. Past 32 MiB of them, the system drops datagrams, and those aren't counted.

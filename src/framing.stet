@@ -34,23 +34,30 @@ pub fn Framer.finish(self, was_closed: Bool) -> Frame {
 
 // Returns true if the byte ends the frame.
 fn Framer.add_byte(edit self, byte: u8) -> Bool {
-  if @counted_bytes_left == 0 {
-    if byte is '\n' | 0 { return true }
+  is_counted = @counted_bytes_left > 0
+  if not is_counted and byte is '\n' | 0 { return true }
+  if @frame.bytes.size < @max_size { @frame.bytes.push(byte) } else { @frame.is_truncated = true }
 
-    // A number is a length only if a priority follows, since a line of text may begin with one.
-    if byte == '<' and parse_length(@frame.bytes) is some(length) {
-      @frame.bytes.clear()
-      @counted_bytes_left = length
-    }
+  if is_counted {
+    @counted_bytes_left -= 1
+  } else {
+    if byte != '>' { return false }
+    (prefix_size, bytes_left) = parse_opening(@frame.bytes) else return false
+    @frame.bytes.remove_range(0, prefix_size)
+    @counted_bytes_left = bytes_left
   }
 
-  if @frame.bytes.size < @max_size { @frame.bytes.push(byte) } else { @frame.is_truncated = true }
-  if @counted_bytes_left == 0 { return false }
-  @counted_bytes_left -= 1
   @counted_bytes_left == 0
 }
 
-fn parse_length(prefix: [u8]) -> Size? {
-  if prefix.size > max_prefix_size or prefix.starts_with("0") { return none }
-  Size.of(try (try prefix.strip_suffix(" ")).parse_digits(10))
+// Reads a length and a priority, such as "9 <13>". Both are needed, since a line of text may begin
+// with a number. Returns the size of the length and its space, and how many bytes are still to
+// come.
+fn parse_opening(bytes: [u8]) -> (Size, Size)? {
+  if bytes.size > max_prefix_size + "<191>".size or bytes.starts_with("0") { return none }
+  (length, rest) = bytes.cut(' ')
+  priority = try rest
+  code = try (try priority.strip_prefix("<")).strip_suffix(">")
+  if code.size > 3 or code.parse_digits(10) is none { return none }
+  (length.size + 1, try Size.of((try length.parse_digits(10)) - priority.size))
 }

@@ -11,8 +11,8 @@ fn split(stream: [u8], piece_size: Int) -> List<Text> {
 }
 
 test "both framings may share a stream, however it's split" {
-  expect split("<1>a\n6 <2>b\nc4 <3>d<4>e\01 <<5>f", each(1..40))
-    == ["<1>a", "<2>b\nc", "<3>d", "<4>e", "<", "<5>f"]
+  expect split("<1>a\n6 <2>b\nc4 <3>d<4>e\03 <0><5>f", each(1..40))
+    == ["<1>a", "<2>b\nc", "<3>d", "<4>e", "<0>", "<5>f"]
 }
 
 test "a line may begin with a number" {
