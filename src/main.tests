@@ -55,6 +55,15 @@ test "a December message that arrives in January is found in the year just ended
   })
 }
 
+test "so is a router's, whose timestamp follows a counter or has a year" {
+  header = each("123: *Dec 31 23:59:58.000:", "Dec 31 2026 23:59:58:")
+  with_server(() => {
+    move_clock(moment("2027-01-06T12:00:00Z") - Clock.now())
+    send("udp", "<187>{header} %LINK-3-UPDOWN: down")
+    expect history("127.0.0.1 since=2026-12-31T23:59:58Z until=2026-12-31T23:59:58Z") == ["1 down"]
+  })
+}
+
 test "TCP takes both framings, and its messages fold with those from UDP" {
   with_server(() => {
     send("tcp", "<11>1 - a - - - - jam\r\n21 <11>1 - a - ")
