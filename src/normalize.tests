@@ -142,6 +142,53 @@ test "a message from the last 300 days, or the next 27, gets its own date and ti
   }
 }
 
+// What routers put before a timestamp, with the host and the counters that it gives.
+const router_headers = [
+  ("", "10.0.0.9", ""),
+  (": ", "10.0.0.9", ""),
+  ("123: ", "10.0.0.9", "123"),
+  ("123: 000456: ", "10.0.0.9", "123:000456"),
+  ("123: Core-1: ", "core-1", "123"),
+  ("123: 10.1.1.1: 000456: ", "10.1.1.1", "123:000456"),
+]
+
+test "behind any router's header, and in any layout, a message gets its own time back" (
+  since_2000: SecondsIntoCentury,
+  delay: SecondsLate,
+) {
+  sent = moment("2000-01-01T00:00:00Z") + 1s * since_2000
+  arrival = Arrival { sender: "10.0.0.9", time: sent + 1s * delay }
+  for (header, host, counters) in router_headers {
+    for layout in ["%b %e %T", "*%b %e %T.000", ".%b %d %T", "*%b %e %Y %T", "%Y %b %e %T"] {
+      frame = "<187>{header}{zone.format(layout, sent)}: %LINK-3-UPDOWN: down"
+      event = event_of(frame, arrival, Zone.new_utc()) else panic("the frame is empty")
+      expect event.time == sent
+      expect event.message.host == host and event.message.message_id == counters
+      expect event.message.app == "%LINK-3-UPDOWN" and event.message.text == "down"
+    }
+  }
+}
+
+test "a year before the time is believed, and the time is still local" {
+  stamp = each("Dec 31 2019 12:00:00", "2019 Dec 31 12:00:00")
+  expect dated(stamp, now, berlin) == "2019-12-31 11:00:00"
+}
+
+test "text that only resembles a router's header keeps its time of arrival and its words" {
+  for (body, app, text) in [
+    ("backup: Dec 31 23:59:58 was the last", "backup", "Dec 31 23:59:58 was the last"),
+    ("7: due on Dec 31 23:59:58", "7", "due on Dec 31 23:59:58"),
+    ("7: a: b: Dec 31 23:59:58 x", "7", "a: b: Dec 31 23:59:58 x"),
+    ("7: gate: up", "7", "gate: up"),
+    ("4711 Dec 31 23:59:58 x", "", "4711 Dec 31 23:59:58 x"),
+    ("Feb 29 2027 08:00:00 x", "", "Feb 29 2027 08:00:00 x"),
+  ] {
+    event = read("<13>{body}")
+    expect event.time == moment(now) and event.message.host == "10.0.0.9"
+    expect event.message.app == app and event.message.text == text
+  }
+}
+
 test "a clock that reaches New Year early is dated to the year about to begin" {
   expect dated("Jan  1 00:00:05", "2026-12-31T23:59:58Z") == "2027-01-01 00:00:05"
 }
