@@ -6,6 +6,9 @@
 - **Should old errors ever expire?** They don't. Once errors fill the budget, less severe messages are counted as discarded almost as soon as they arrive.
 - **Who may read and send?** Any user of the server's machine may read. Anyone who can reach the syslog port may send, under any host's name, so each run also records its sender's address.
 - **Can devices be in different time zones?** One `--zone` applies to all old-style timestamps.
+- **Should a router's counters be dropped, so that its repeats fold?** They're kept, as the message id, so a Cisco router that numbers its messages never has a run longer than one.
+- **Should a router's clock be believed when it's marked as not synchronized, as in `*Mar  1`?** It is, like any other device's. One that was never set files its messages under the wrong date.
+- **Is a number after an old-style time a year?** It isn't taken for one, since text may begin with a number. So `Dec 31 23:59:58 2025 sw1 …`, as H3C switches send it, gets an inferred year and its sender's address, and `2025 sw1` stays in the text.
 
 ## Rules that must always hold
 1. No error is discarded for space while a debug message remains stored. More widely, nothing is discarded while something less severe is kept.
@@ -19,8 +22,9 @@
 ## Other rules
 - An old-style date falls in the twelve months that end with next month, so January, received in December, is in the year about to begin.
 - A local time that a change of the clocks makes ambiguous means the moment nearer to its arrival.
-- A timestamp that has a year is believed, however far off it is.
-- A message with no readable timestamp gets its time of arrival, one with no host gets its sender's address, and one with no priority is user.notice. What wasn't understood stays in the text, such as a vendor's own header or February 29 in an ordinary year.
+- An RFC 3339 timestamp is believed, however far off it is. So is a year from 1970 to 2099 that comes before an old-style time, as in `Dec 31 2026 23:59:58` or `2026 Dec 31 23:59:58`.
+- An old-style timestamp may follow a Cisco header, such as `123: core-1: 000456: `. Its name is the host, and its counters are the message id.
+- A message with no readable timestamp gets its time of arrival, one with no host gets its sender's address, and one with no priority is user.notice. What wasn't understood stays in the text, such as another vendor's header or February 29 in an ordinary year.
 - Host names ignore case. An empty line isn't a message.
 - Messages are identical if all but their times match, including the sender's address. They fold if the host sent nothing else between them, however long the gap. A sender's own "last message repeated" line is an ordinary message.
 - A run's first and last times are its earliest and latest, in whatever order they arrived.

@@ -1,4 +1,4 @@
-// Dates an old-style timestamp, which has no year and no time zone.
+// Dates an old-style timestamp, which has no time zone and seldom a year.
 import time
 import zone { Zone }
 
@@ -26,7 +26,7 @@ fn infer_date(month: time.Month, day: Int, today: time.Date) -> time.Date? {
 }
 
 // What an old-style timestamp says. The day may be one that the month doesn't have.
-pub data Stamp { month: time.Month, day: Int, time: time.TimeOfDay }
+pub data Stamp { year: Int? = none, month: time.Month, day: Int, time: time.TimeOfDay }
 
 // Whether `moment` is when the zone's clocks showed the stamp in that year. If they skipped it,
 // it's only near.
@@ -46,13 +46,21 @@ pub spec fn year_just_ended(now: Moment, local_zone: Zone) -> Int? {
   if today.month == 1 and today.year > 1 { today.year - 1 } else { none }
 }
 
-// Returns none if the inferred year has no such day.
+// Returns none if the year, whether stated or inferred, has no such day.
 pub fn Stamp.moment(self, local_zone: Zone, now: Moment) -> Moment? {
-  claim if @month == 12 and 1 <= @day <= 31 and year_just_ended(now, local_zone) is some(year) {
+  claim if @year is none
+      and @month == 12
+      and 1 <= @day <= 31
+      and year_just_ended(now, local_zone) is some(year) {
     result is some(moment) and @is_at(moment, year, local_zone)
   }
 
-  date = try infer_date(@month, @day, local_zone.to_local(now).date)
+  date = if @year is some(year) {
+    try time.Date.of(year, @month, @day)
+  } else {
+    try infer_date(@month, @day, local_zone.to_local(now).date)
+  }
+
   moment_of(zone.LocalTime { date, time: @time }, local_zone, now)
 }
 

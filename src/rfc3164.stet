@@ -2,13 +2,15 @@
 //
 //     Mmm dd hh:mm:ss HOST APP[PROCESS]: TEXT
 //
-// Devices leave out any of those parts.
+// Devices leave out any of those parts. Cisco's routers put their host and counters first:
+//
+//     123: HOST: 000456: *Mmm dd yyyy hh:mm:ss: APP: TEXT
 import addr
 import time
 import zone { Zone }
 import ./dating { Stamp, year_just_ended }
 import ./message { Event, host_name }
-import ./printable { escape }
+import ./printable { escape, is_printable }
 
 const name_bytes = ascii_set_where(c => c is 'a'..='z' | 'A'..='Z' | '0'..='9' | '.' | '-' | '_')
 
@@ -57,6 +59,12 @@ pub fn parse(body: [u8], take event: Event, local_zone: Zone) -> Event {
     } else {
       rest = after_stamp
     }
+  } else if cut_router_header(rest) is some((header, after_header))
+      and cut_timestamp(after_header, event.time, local_zone) is some((stated, after_stamp)) {
+    event.time = stated
+    if header.host is some(host) { event.message.host = host }
+    event.message.message_id = escape(header.counters)
+    rest = after_stamp
   }
 
   (tag, after_tag) = cut_word(rest)
@@ -76,6 +84,38 @@ fn cut_word(bytes: [u8]) -> ([u8], [u8]) {
   (word, rest else bytes[..0])
 }
 
+data RouterHeader { host: Text?, counters: List<u8> }
+
+// Only the first counter's colon has to be there. It's what tells this from an app whose text
+// begins with a date.
+fn cut_router_header(bytes: [u8]) -> (RouterHeader, [u8])? {
+  claim if result is some((header, _)) and header.host is some(host) { is_printable(host) }
+
+  (counter, after_counter) = try cut_label(bytes)
+  if not is_all_digits(counter) { return none }
+
+  var header = RouterHeader { host: none, counters: counter }, rest = after_counter
+  if cut_label(rest) is some((word, after_word)) and parse_host(word) is some(host) {
+    header.host = host
+    rest = after_word
+  }
+
+  if cut_label(rest) is some((word, after_word)) and is_all_digits(word) {
+    header.counters.extend(concat([":", word]))
+    rest = after_word
+  }
+
+  (header, rest)
+}
+
+// Returns the first word without its colon, if it ends with one, and what follows it.
+fn cut_label(bytes: [u8]) -> ([u8], [u8])? {
+  (word, rest) = cut_word(bytes)
+  (try word.strip_suffix(":"), rest)
+}
+
+fn is_all_digits(word: [u8]) -> Bool { word.all(byte => byte.is_digit()) }
+
 fn cut_timestamp(bytes: [u8], now: Moment, local_zone: Zone) -> (Moment, [u8])? {
   if cut_stamp(bytes) is some((stamp, rest)) { return (try stamp.moment(local_zone, now), rest) }
 
@@ -87,11 +127,17 @@ fn cut_timestamp(bytes: [u8], now: Moment, local_zone: Zone) -> (Moment, [u8])? 
 fn cut_stamp(bytes: [u8]) -> (Stamp, [u8])? {
   claim if december_stamp(bytes) is some(stamp) { result is some((found, _)) and found == stamp }
 
-  (month, after_month) = cut_word(bytes)
+  (leading_year, after_year) = cut_year(bytes)
+  (marked_month, after_month) = cut_word(after_year)
+
+  // A router marks the time like this while its clock isn't synchronized.
+  month = marked_month.strip_prefix("*") else marked_month.strip_prefix(".") else marked_month
   month_index = try time.month_names.find_where(name => month.equals_no_case_ascii(name[..3]))
   (day, after_day) = cut_word(after_month)
-  (clock, rest) = cut_word(after_day)
+  (middle_year, after_date) = cut_year(after_day)
+  (clock, rest) = cut_word(after_date)
   stamp = Stamp {
+    year: leading_year else middle_year,
     month: month_index + 1,
     day: try day.parse_digits(10),
     time: try time.TimeOfDay.parse(clock.strip_suffix(":") else clock),
@@ -100,9 +146,19 @@ fn cut_stamp(bytes: [u8]) -> (Stamp, [u8])? {
   (stamp, rest)
 }
 
+// If the first word isn't a year, this returns all of `bytes`. Other numbers may be counters.
+fn cut_year(bytes: [u8]) -> (Int?, [u8]) {
+  (word, rest) = cut_word(bytes)
+  if word.size == 4 and word.parse_digits(10) is some(year) and 1970 <= year <= 2099 {
+    (year, rest)
+  } else {
+    (none, bytes)
+  }
+}
+
 // The host may be missing, so this takes only a word that looks like a usual name or an address.
 fn parse_host(word: [u8]) -> Text? {
-  if word.all(byte => byte.is_digit()) { return none }  // Some devices put the year here.
+  if is_all_digits(word) { return none }  // Some devices put the year here.
   is_usual = word.all(byte => name_bytes.has(byte)) or addr.parse(word) is not none
   if is_usual { host_name(word) } else { none }
 }
