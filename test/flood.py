@@ -113,6 +113,27 @@ def check_crowd(folder):
         assert [len(line[-1]) for line in ask("history big")] == [65_487]
 
 
+def stalled_reader(request):
+    reader = socket.socket()
+    reader.setsockopt(socket.SOL_SOCKET, socket.SO_RCVBUF, 4096)
+    reader.connect(READERS)
+    reader.sendall(request.encode() + b"\n")
+    return reader
+
+
+def check_stalled_readers(folder, request, count, debug_message):
+    """Each reader stops partway through an answer, whose runs the next `count` messages replace."""
+    with running(folder), contextlib.ExitStack() as stack:
+        device = stack.enter_context(socket.create_connection(SYSLOG, timeout=60))
+        for turn in range(50):
+            numbers = range(turn * count, (turn + 1) * count)
+            device.sendall(b"".join(debug_message(i) + b"\n" for i in numbers))
+            device.sendall(b"<11>1 - gate - - - - fire\n")
+            wait_until_saved((turn + 1) * (count + 1))
+            stack.enter_context(stalled_reader(request))
+        assert [line[3] for line in ask("history gate severity=error")] == ["50"]
+
+
 def largest(i, filler):
     return (b"<15>1 - chatty - - - - %d" % i).ljust(65_536, filler)
 
@@ -124,3 +145,4 @@ check_flood("largest", BUDGET // 30_000, lambda i: largest(i, b"x"))
 check_flood("escaped", BUDGET // 100_000, lambda i: largest(i, b"\xfb"))
 check_flood("repeated", BUDGET // 10_000, lambda i: largest(0, b"x"))
 check_flood("many-hosts", BUDGET // 500, lambda i: b"<191>1 - %0255d - - - - x" % i)
+check_stalled_readers("stalled", "history chatty", BUDGET // 350_000, lambda i: largest(i, b"x"))
