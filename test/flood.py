@@ -138,11 +138,21 @@ def largest(i, filler):
     return (b"<15>1 - chatty - - - - %d" % i).ljust(65_536, filler)
 
 
+def short(i):
+    return (b"<15>1 - chatty - - - - %d" % i).ljust(1_200, b"x")
+
+
+def from_new_host(i):
+    return b"<191>1 - %0255d - - - - x" % i
+
+
 assert start("unused", LEAST_MEMORY // 2).wait(30) == 2, "a budget too large for memory was taken"
 check_crowd("crowd")
 check_flood("smallest", BUDGET // 100, lambda i: b"<191>%d" % i)
 check_flood("largest", BUDGET // 30_000, lambda i: largest(i, b"x"))
 check_flood("escaped", BUDGET // 100_000, lambda i: largest(i, b"\xfb"))
 check_flood("repeated", BUDGET // 10_000, lambda i: largest(0, b"x"))
-check_flood("many-hosts", BUDGET // 500, lambda i: b"<191>1 - %0255d - - - - x" % i)
+check_flood("many-hosts", BUDGET // 500, from_new_host)
 check_stalled_readers("stalled", "history chatty", BUDGET // 350_000, lambda i: largest(i, b"x"))
+check_stalled_readers("stalled-short", "history chatty", BUDGET // 8_000, short)
+check_stalled_readers("stalled-hosts", "hosts", BUDGET // 4_000, from_new_host)
