@@ -37,3 +37,4 @@
 - If the disk is slow, or fills before the budget does, messages wait in memory and TCP senders are held back. Past 32 MiB of them, the system drops datagrams, and those aren't counted.
 - A smaller budget takes effect just after the next start. The folder is over it until the journal has been rewritten.
 - At most 64 readers may be connected, and one that's idle for ten minutes is disconnected.
+- While over half of the memory is in use, a slow answer is cut off, with no `end`, once newer messages have been saved.

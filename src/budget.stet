@@ -4,6 +4,7 @@
 // just the rows that are left. Both files are on disk meanwhile, and in the worst case they're the
 // same size. So the journal may grow to two fifths of the budget, and the rows to half of that. The
 // last fifth covers the batch that takes the journal over its limit.
+import runtime
 import settings
 import ./state { Room }
 
@@ -31,6 +32,13 @@ pub fn max_journal_size(budget: Budget) -> Size {
 // The store holds its rows in memory too, and refuses even an error once memory is short. This
 // allows for rows at twice their stored size, an older snapshot of them, and a full inbox.
 pub fn memory_needed(budget: Budget) -> Int { budget + (128 << 20) }
+
+// The store begins to refuse messages at three quarters of the limit, so this leaves time to act.
+pub fn is_memory_short() -> Bool {
+  runtime.read(:memory_limit) is some(limit)
+    and runtime.read(:memory_long_lived) is some(used)
+    and used > limit / 2
+}
 
 expect parse("32M") == 32 << 20
 expect parse("31M") is none

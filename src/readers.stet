@@ -2,13 +2,15 @@
 import net
 import tasks
 import server/listener { Connection }
+import ./budget
 import ./discards { Discard }
-import ./protocol { Query }
+import ./protocol { Query, Request }
 import ./state { database, Room, State }
 
 const max_line_size = 4_096
 const rows_per_piece = 256
 const bytes_per_piece = 64 << 10
+const memory_check_interval = 50ms
 
 pub const options: listener.Options = listener.Options {
   max_connections: 64,  // A slow reader keeps its snapshot in memory.
@@ -29,18 +31,33 @@ pub fn handle_connection(edit connection: Connection, room: Room) {
     }
 
     state = database.state()
-    var answer = Answer {}
-    match request {
-      :history(query) => {
-        send_discards(edit connection, edit answer, state, query)  // so that no gap goes unnoticed
-        send_runs(edit connection, edit answer, state, query)
-      }
-      :discarded(query) => send_discards(edit connection, edit answer, state, query)
-      :hosts => send_hosts(edit connection, edit answer, state)
-      :status => answer.lines.add(protocol.status_lines(state, room))
-    }
+    tasks.cancel_when(
+      () => send_answer(edit connection, request, state, room),
+      () => wait_until_too_costly(state.received),
+    )
+  }
+}
 
-    connection.send("{answer.lines}end\n")
+fn send_answer(edit connection: Connection, request: Request, state: State, room: Room) {
+  var answer = Answer {}
+  match request {
+    :history(query) => {
+      send_discards(edit connection, edit answer, state, query)  // so that no gap goes unnoticed
+      send_runs(edit connection, edit answer, state, query)
+    }
+    :discarded(query) => send_discards(edit connection, edit answer, state, query)
+    :hosts => send_hosts(edit connection, edit answer, state)
+    :status => answer.lines.add(protocol.status_lines(state, room))
+  }
+
+  connection.send("{answer.lines}end\n")
+}
+
+// A snapshot keeps rows in memory that the store has since dropped. A reader can ask again, but a
+// sender can't, so an answer from an outdated snapshot gives way before memory runs out.
+fn wait_until_too_costly(received_in_snapshot: Int) {
+  while tasks.sleep(memory_check_interval) is :woke {
+    if database.state().received != received_in_snapshot and budget.is_memory_short() { return }
   }
 }
 
