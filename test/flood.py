@@ -5,6 +5,7 @@ PROGRAM is the server, and PORT and the port after it are free. BUDGET_MB tries 
 """
 import contextlib
 import os
+import signal
 import socket
 import subprocess
 import threading
@@ -113,6 +114,21 @@ def check_crowd(folder):
         assert [len(line[-1]) for line in ask("history big")] == [65_487]
 
 
+def check_queued_datagrams(folder):
+    for _ in range(5):  # The server may notice either the signal or the datagrams first.
+        with running(folder) as server, socket.socket(type=socket.SOCK_DGRAM) as device:
+            server.send_signal(signal.SIGSTOP)  # as if it were busy
+            for _ in range(200):
+                device.sendto(b"<11>1 - gate - - - - jam", SYSLOG)
+            server.terminate()
+            server.send_signal(signal.SIGCONT)
+            assert server.wait(30) == 0
+
+    with running(folder):
+        received = int(ask("status")[0][1])
+        assert received == 1_000, f"{received} of 1000 datagrams were saved"
+
+
 def stalled_reader(request):
     reader = socket.socket()
     reader.setsockopt(socket.SOL_SOCKET, socket.SO_RCVBUF, 4096)
@@ -148,6 +164,7 @@ def from_new_host(i):
 
 assert start("unused", LEAST_MEMORY // 2).wait(30) == 2, "a budget too large for memory was taken"
 check_crowd("crowd")
+check_queued_datagrams("queued")
 check_flood("smallest", BUDGET // 100, lambda i: b"<191>%d" % i)
 check_flood("largest", BUDGET // 30_000, lambda i: largest(i, b"x"))
 check_flood("escaped", BUDGET // 100_000, lambda i: largest(i, b"\xfb"))
