@@ -349,6 +349,23 @@ test "a shutdown saves what has arrived" {
   })
 }
 
+test "a datagram is saved whenever it comes, for as long as a shutdown waits for TCP" {
+  delay = each(0s, 1ms, 1s, 14s)
+  with_server(() => {
+    send("tcp", "<11>1 - slow - - - - ja")
+    _ = tasks.all(
+      () => send_sigterm(),
+      () => {
+        _ = tasks.sleep(delay)
+        _ = write_bytes("udp", "<11>1 - a - - - - fire", 200ms)
+      },
+    )
+
+    start([])
+    expect history("a") == ["1 fire"] and history("slow") == [`1 ja\...`]
+  })
+}
+
 test "a shutdown that can't save says so" {
   with_server(() => {
     set_disk_fault(:full)
