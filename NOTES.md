@@ -33,7 +33,7 @@
 - A time filter includes both of its ends. A run or a discard line that overlaps it is shown with its whole count.
 - Over TCP, a number is a message's length only if a space and a priority follow it, as in `9 <13>hello`. Anything else is a line.
 - A TCP message is truncated if it's over 64 KiB, stalls for a minute or is cut off. Truncated messages never fold.
-- A clean shutdown takes up to 15 seconds to read what has arrived by TCP, and saves all that it has read. A crash loses what wasn't saved yet.
+- A clean shutdown takes up to 15 seconds to read what has arrived by TCP, reads datagrams until that's done, and saves all that it has read. A crash loses what wasn't saved yet.
 - If the disk is slow, or fills before the budget does, messages wait in memory and TCP senders are held back. Past 32 MiB of them, the system drops datagrams, and those aren't counted.
 - A smaller budget takes effect just after the next start. The folder is over it until the journal has been rewritten.
 - At most 64 readers may be connected, and one that's idle for ten minutes is disconnected.

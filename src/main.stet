@@ -73,8 +73,7 @@ fn serve(config: Config) {
       () => {
         _ = tasks.all(
           () => serve_readers(config.read_port, budget.room_in(config.disk_budget)),
-          () => serve_tcp(config.listen, config.local_zone),
-          () => serve_udp(socket, config.local_zone),
+          () => serve_senders(socket, config),
         )
         Inbox.close()  // The writer saves what's left, and then ends.
       },
@@ -82,8 +81,13 @@ fn serve(config: Config) {
   }
 }
 
-fn serve_udp(socket: net.Socket, local_zone: Zone) {
-  tasks.cancel_when(() => udp.receive(socket, local_zone), () => { _ = Signal.wait_for_term() })
+// A datagram can't be refused, so they're read until the last TCP connection has ended.
+fn serve_senders(socket: net.Socket, config: Config) {
+  tasks.cancel_when(
+    () => udp.receive(socket, config.local_zone),
+    () => serve_tcp(config.listen, config.local_zone),
+  )
+  udp.receive_queued(socket, config.local_zone)
 }
 
 fn serve_tcp(address: net.Address, local_zone: Zone) {

@@ -21,6 +21,25 @@ pub fn receive(socket: net.Socket, local_zone: Zone) {
   }
 }
 
+// The socket asks for a buffer of 1 MiB, which Linux doubles, and where even an empty datagram
+// takes some room.
+const max_queued_bytes = 4 << 20
+const queued_overhead = 256
+
+// Receives what has already arrived, without waiting. A flood can't keep it going.
+pub fn receive_queued(socket: net.Socket, local_zone: Zone) {
+  var datagram = List<u8>(), bytes_read = 0
+  while bytes_read < max_queued_bytes {
+    datagram.clear()
+    match Udp.receive_now(socket, edit datagram, max_message_size) {
+      :ok(_, peer) => accept(datagram, peer, local_zone)
+      else => return
+    }
+
+    bytes_read += queued_overhead + datagram.size
+  }
+}
+
 fn accept(datagram: [u8], peer: net.Peer, local_zone: Zone) {
   endpoint = peer.endpoint() else panic("main refuses a Unix socket")
   arrival = Arrival { sender: address_text(endpoint.address), time: Clock.now() }
