@@ -151,6 +151,13 @@ test "a bad filter is explained, and an unknown command also closes the connecti
   })
 }
 
+test "a request that's too long is explained, and the next one is answered" {
+  with_server(() => {
+    expect write_bytes("reader", "history {"a".repeat(5_000)}\nhosts\n", 1s).bytes()
+      == "error the request is too long\nend\n"
+  })
+}
+
 // Sends a hundred different messages, of which 97 fit in the smallest budget.
 fn flood(priority: Int, host: Str) {
   for i in 100..200 {
