@@ -23,7 +23,12 @@ pub const options: listener.Options = listener.Options {
 pub fn handle_connection(edit connection: Connection, room: Room) {
   loop {
     connection.mark_idle()
-    line = connection.read_line(max_line_size)
+    line = connection.read_line(max_line_size) catch :too_long {
+      connection.skip_line()
+      connection.send("error the request is too long\n")
+      continue
+    }
+
     request = protocol.parse_request(line) catch refusal {
       connection.send("error {refusal.text}\n")
       if refusal is :unknown_command { return }  // It may be speaking another protocol.
