@@ -9,6 +9,9 @@
 - **Should a router's counters be dropped, so that its repeats fold?** They're kept, as the message id, so a Cisco router that numbers its messages never has a run longer than one.
 - **Should a router's clock be believed when it's marked as not synchronized, as in `*Mar  1`?** It is, like any other device's. One that was never set files its messages under the wrong date.
 - **Is a number after an old-style time a year?** It isn't taken for one, since text may begin with a number. So `Dec 31 23:59:58 2025 sw1 …`, as H3C switches send it, gets an inferred year and its sender's address, and `2025 sw1` stays in the text.
+- **Should a message whose timestamp can't be read keep its host?** It doesn't. One with an RFC 5424 time that has no zone, or an old-style leap second, is kept whole under its sender's address, at its time of arrival, and so its repeats don't fold.
+- **Is the word after an old-style timestamp always a host?** It's taken for one if it looks like a name, as RFC 3164 has it. So a printer that sends `Jan  6 10:00:00 Paper jam`, with no name, is filed under `paper`.
+- **Should errors go first when the disk fills before the budget does?** They don't. Nothing is discarded to make room, and messages wait in the order that they came, so a datagram with an error can be dropped behind debug messages.
 
 ## Rules that must always hold
 1. No error is discarded for space while a debug message remains stored. More widely, nothing is discarded while something less severe is kept.
@@ -36,5 +39,5 @@
 - A clean shutdown takes up to 15 seconds to read what has arrived by TCP, reads datagrams until that's done, and saves all that it has read. A crash loses what wasn't saved yet.
 - If the disk is slow, or fills before the budget does, messages wait in memory and TCP senders are held back. Past 32 MiB of them, the system drops datagrams, and those aren't counted.
 - A smaller budget takes effect just after the next start. The folder is over it until the journal has been rewritten.
-- At most 64 readers may be connected, and one that's idle for ten minutes is disconnected.
+- A request may be up to 4 KiB. At most 64 readers may be connected, and any more get no answer. One that's idle for ten minutes is disconnected.
 - While over half of the memory is in use, a slow answer is cut off, with no `end`, once newer messages have been saved.

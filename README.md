@@ -35,7 +35,7 @@ In January 2027, that prints:
     end
 
 ## Reading
-A request is one line. Its answer is some lines and then `end`, or else one line that begins with `error`.
+A request is one line. Its answer is some lines and then `end`, or else one line that begins with `error`. If the connection closes before either, the answer is incomplete, so ask again.
 
 | Request | Answer |
 |-|-|
@@ -70,7 +70,7 @@ The proofs take the libraries' word for the store's tables and for time zones. T
 - Messages leave the inbox once each and in order, and the writer starts to save each batch that it takes. However often that's tried, the batch is counted at most once. That the save goes through is only tested.
 
 **Dating**
-- A message that begins as `<34>Dec 31 23:59:58 ` does, with any priority or none, and that arrives in January in the zone, is dated to that day and time in the year just ended. (If the zone's clocks skipped that time, it's only proved to be within eight days.) The proof goes from the message's bytes to its time. Other layouts of a timestamp are only tested, and so is passing on the clock and `--zone`.
+- A message that begins as `<34>Dec 31 23:59:58 ` does, with any priority or none, and that arrives in January in the zone, is dated to that day and time in the year just ended. (If the zone's clocks skipped that time, it's only proved to be within eight days.) The proof goes from the message's bytes to its time. Other layouts of a timestamp, such as a router's, are only tested, and so is passing on the clock and `--zone`.
 - The year that's inferred for any month puts it no later than next month, and no more than ten months back. That a message from another month than December ends up in that year is only tested.
 
 **Printing**
@@ -83,4 +83,4 @@ These are only tested:
 - The answers that readers get. They're compared with a plain model (src/model.tests) on drawn messages and filters, and long ones are checked for their order and for coming from one snapshot.
 - Crashes, power failures, a full disk, shutdown and concurrent senders, in simulation.
 - That a row takes no more of the disk than its computed size. A run's is proved to count all of its texts, but the store's own bytes are only measured (src/budget.tests).
-- The folder's real size, which test/flood.py watches while it floods the built server.
+- The folder's real size, and that slow readers can't use up the memory. test/flood.py checks both while it floods the built server.
