@@ -64,6 +64,18 @@ test "so is a router's, whose timestamp follows a counter or has a year" {
   })
 }
 
+test "a router's repeats fold, whether its counters rise, skip or start again" {
+  with_server("--zone Europe/Berlin", () => {
+    move_clock(moment("2027-01-06T12:00:00Z") - Clock.now())
+    send("udp", "<187>7: rtr1: Jan  6 09:00:00.000: %LINK-3-UPDOWN: Gi0/1 down")
+    send("udp", "<187>9: rtr1: 000456: Jan  6 09:00:05.000: %LINK-3-UPDOWN: Gi0/1 down")
+    send("udp", "<187>1: rtr1: *Jan  6 09:00:09.000: %LINK-3-UPDOWN: Gi0/1 down")
+    origin = "error local7 127.0.0.1 %LINK-3-UPDOWN - - -"
+    expect ask("history rtr1")
+      == ["run 2027-01-06T08:00:00.000Z 2027-01-06T08:00:09.000Z 3 {origin} Gi0/1 down"]
+  })
+}
+
 test "TCP takes both framings, and its messages fold with those from UDP" {
   with_server(() => {
     send("tcp", "<11>1 - a - - - - jam\r\n21 <11>1 - a - ")

@@ -114,6 +114,18 @@ def check_crowd(folder):
         assert [len(line[-1]) for line in ask("history big")] == [65_487]
 
 
+def check_flapping_link(folder):
+    with running(folder), socket.create_connection(SYSLOG) as device:
+        device.sendall(b"<11>1 - web1 - - - - disk failed\n")
+        for i in range(30_000):
+            header = b"<187>%d: rtr1: Jan  6 09:00:%02d.%03d:" % (i + 1, *divmod(i, 1_000))
+            device.sendall(header + b" %LINK-3-UPDOWN: Gi0/1 down\n")
+        wait_until_saved(30_001)
+        counts = [line[3] for line in ask("history rtr1") if line[0] == "run"]
+        assert counts == ["30000"], f"the repeats made {len(counts)} runs"
+        assert [line[-1] for line in ask("history web1")] == ["failed"]
+
+
 def check_queued_datagrams(folder):
     for _ in range(5):  # The server may notice either the signal or the datagrams first.
         with running(folder) as server, socket.socket(type=socket.SOCK_DGRAM) as device:
@@ -164,6 +176,7 @@ def from_new_host(i):
 
 assert start("unused", LEAST_MEMORY // 2).wait(30) == 2, "a budget too large for memory was taken"
 check_crowd("crowd")
+check_flapping_link("flapping")
 check_queued_datagrams("queued")
 check_flood("smallest", BUDGET // 100, lambda i: b"<191>%d" % i)
 check_flood("largest", BUDGET // 30_000, lambda i: largest(i, b"x"))
