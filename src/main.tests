@@ -1,6 +1,7 @@
 // These tests run the real main on a simulated network, disk and clock.
 import random
 import tasks
+import zone
 import server/scenarios {
   checkpoint, close, connect_to, move_clock, power_loss, run_command, send_sigterm, set_disk_fault,
   wait, start, udp_connect_to, write_bytes, write_bytes_until,
@@ -73,6 +74,48 @@ test "a router's repeats fold, whether its counters rise, skip or start again" {
     origin = "error local7 127.0.0.1 %LINK-3-UPDOWN - - -"
     expect ask("history rtr1")
       == ["run 2027-01-06T08:00:00.000Z 2027-01-06T08:00:09.000Z 3 {origin} Gi0/1 down"]
+  })
+}
+
+table Layout     | pattern: Str {
+  usual          | "%b %e %T.000:"
+  unsynchronized | "*%b %e %T:"
+  with_year      | "%Y %b %e %T:"
+  rfc3339        | "%FT%TZ"
+}
+
+// A router's report of a link. Only `is_up` makes one differ from another.
+data Flap { is_up: Bool, counter: u32?, second_counter: u32?, layout: Layout, seconds_ago: u16 }
+
+test "whatever a router's counters are, only a change of message begins a run" (flaps: List<Flap>) {
+  now = moment("2027-01-01T06:00:00Z")
+  with_server(() => {
+    move_clock(now - Clock.now())
+    for flap in flaps {
+      first = flap.counter.map(number => "{number}") else ""
+      second = flap.second_counter.map(number => "{Int(number).zero_pad(6)}: ") else ""
+      stamp = zone.format(flap.layout.pattern, now - 1s * flap.seconds_ago)
+      send("udp", "<187>{first}: rtr1: {second}{stamp} %LINK: up={flap.is_up}")
+    }
+
+    expected = flaps.chunks_by(flap => flap.is_up).map(run => {
+      summary = model.summary(:error, run.map(flap => now - 1s * flap.seconds_ago))
+      "run {summary} local7 127.0.0.1 %LINK - - - up={run[0].is_up}"
+    })
+
+    expect ask("history rtr1") == expected
+  })
+}
+
+test "a leading number with no timestamp after it is kept, and keeps messages apart" {
+  with_server(() => {
+    send("udp", "<10>404: request failed")
+    send("udp", "<10>500: request failed")
+    lines = ask("history 127.0.0.1 severity=critical")
+    expect lines.map(line => line.split(' ').list()[3..].join(" ")) == [
+      "1 critical user 127.0.0.1 404 - - - request failed",
+      "1 critical user 127.0.0.1 500 - - - request failed",
+    ]
   })
 }
 
