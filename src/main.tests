@@ -98,10 +98,13 @@ test "whatever a router's counters are, only a change of message begins a run" (
       send("udp", "<187>{first}: rtr1: {second}{stamp} %LINK: up={flap.is_up}")
     }
 
-    expected = flaps.chunks_by(flap => flap.is_up).map(run => {
-      summary = model.summary(:error, run.map(flap => now - 1s * flap.seconds_ago))
-      "run {summary} local7 127.0.0.1 %LINK - - - up={run[0].is_up}"
-    })
+    expected = flaps
+      .chunks_by(flap => flap.is_up)
+      .map(run => (run[0].is_up, run.map(flap => now - 1s * flap.seconds_ago)))
+      .sorted_by(((_, times)) => model.latest(times))
+      .map(((is_up, times)) => {
+        "run {model.summary(:error, times)} local7 127.0.0.1 %LINK - - - up={is_up}"
+      })
 
     expect ask("history rtr1") == expected
   })

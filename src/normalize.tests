@@ -142,14 +142,14 @@ test "a message from the last 300 days, or the next 27, gets its own date and ti
   }
 }
 
-// What routers put before a timestamp, with the host and the counters that it gives.
+// What routers put before a timestamp, with the host that it gives.
 const router_headers = [
-  ("", "10.0.0.9", ""),
-  (": ", "10.0.0.9", ""),
-  ("123: ", "10.0.0.9", "123"),
-  ("123: 000456: ", "10.0.0.9", "123:000456"),
-  ("123: Core-1: ", "core-1", "123"),
-  ("123: 10.1.1.1: 000456: ", "10.1.1.1", "123:000456"),
+  ("", "10.0.0.9"),
+  (": ", "10.0.0.9"),
+  ("123: ", "10.0.0.9"),
+  ("123: 000456: ", "10.0.0.9"),
+  ("123: Core-1: ", "core-1"),
+  ("123: 10.1.1.1: 000456: ", "10.1.1.1"),
 ]
 
 test "behind any router's header, and in any layout, a message gets its own time back" (
@@ -158,12 +158,12 @@ test "behind any router's header, and in any layout, a message gets its own time
 ) {
   sent = moment("2000-01-01T00:00:00Z") + 1s * since_2000
   arrival = Arrival { sender: "10.0.0.9", time: sent + 1s * delay }
-  for (header, host, counters) in router_headers {
+  for (header, host) in router_headers {
     for layout in ["%b %e %T", "*%b %e %T.000", ".%b %d %T", "*%b %e %Y %T", "%Y %b %e %T"] {
       frame = "<187>{header}{zone.format(layout, sent)}: %LINK-3-UPDOWN: down"
       event = event_of(frame, arrival, Zone.new_utc()) else panic("the frame is empty")
       expect event.time == sent
-      expect event.message.host == host and event.message.message_id == counters
+      expect event.message.host == host and event.message.message_id == ""
       expect event.message.app == "%LINK-3-UPDOWN" and event.message.text == "down"
     }
   }

@@ -59,11 +59,10 @@ pub fn parse(body: [u8], take event: Event, local_zone: Zone) -> Event {
     } else {
       rest = after_stamp
     }
-  } else if cut_router_header(rest) is some((header, after_header))
+  } else if cut_router_header(rest) is some((router, after_header))
       and cut_timestamp(after_header, event.time, local_zone) is some((stated, after_stamp)) {
     event.time = stated
-    if header.host is some(host) { event.message.host = host }
-    event.message.message_id = escape(header.counters)
+    if router is some(host) { event.message.host = host }
     rest = after_stamp
   }
 
@@ -84,28 +83,26 @@ fn cut_word(bytes: [u8]) -> ([u8], [u8]) {
   (word, rest else bytes[..0])
 }
 
-data RouterHeader { host: Text?, counters: List<u8> }
-
+// Returns the router's name, if it gives one, and what follows the header. The counters aren't part
+// of the message, since they change with each repeat.
+//
 // Only the first counter's colon has to be there. It's what tells this from an app whose text
 // begins with a date.
-fn cut_router_header(bytes: [u8]) -> (RouterHeader, [u8])? {
-  claim if result is some((header, _)) and header.host is some(host) { is_printable(host) }
+fn cut_router_header(bytes: [u8]) -> (Text?, [u8])? {
+  claim if result is some((some(host), _)) { is_printable(host) }
 
-  (counter, after_counter) = try cut_label(bytes)
-  if not is_all_digits(counter) { return none }
-
-  var header = RouterHeader { host: none, counters: counter }, rest = after_counter
+  var rest = try strip_counter(bytes), router: Text? = none
   if cut_label(rest) is some((word, after_word)) and parse_host(word) is some(host) {
-    header.host = host
+    router = host
     rest = after_word
   }
 
-  if cut_label(rest) is some((word, after_word)) and is_all_digits(word) {
-    header.counters.extend(concat([":", word]))
-    rest = after_word
-  }
+  (router, strip_counter(rest) else rest)
+}
 
-  (header, rest)
+fn strip_counter(bytes: [u8]) -> [u8]? {
+  (word, rest) = try cut_label(bytes)
+  if is_all_digits(word) { rest } else { none }
 }
 
 // Returns the first word without its colon, if it ends with one, and what follows it.
