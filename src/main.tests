@@ -74,6 +74,15 @@ test "a router's repeats fold, whether its counters rise, skip or start again" {
     origin = "error local7 127.0.0.1 %LINK-3-UPDOWN - - -"
     expect ask("history rtr1")
       == ["run 2027-01-06T08:00:00.000Z 2027-01-06T08:00:09.000Z 3 {origin} Gi0/1 down"]
+
+    send_sigterm()
+    start([])
+    send("udp", "<187>2: rtr1: Jan  6 08:00:20.000 UTC: %LINK-3-UPDOWN: Gi0/1 down")
+    send("udp", "<187>3: rtr1: Jan  6 09:00:30.000: %LINK-3-UPDOWN: Gi0/2 down")
+    expect ask("history rtr1") == [
+      "run 2027-01-06T08:00:00.000Z 2027-01-06T08:00:20.000Z 4 {origin} Gi0/1 down",
+      "run 2027-01-06T08:00:30.000Z 2027-01-06T08:00:30.000Z 1 {origin} Gi0/2 down",
+    ]
   })
 }
 
@@ -119,6 +128,37 @@ test "a leading number with no timestamp after it is kept, and keeps messages ap
       "1 critical user 127.0.0.1 404 - - - request failed",
       "1 critical user 127.0.0.1 500 - - - request failed",
     ]
+  })
+}
+
+test "a time that says UTC or GMT is stored in UTC, and a router's other zone is only noted" {
+  with_server("--zone Europe/Berlin", () => {
+    move_clock(moment("2027-01-06T12:00:00Z") - Clock.now())
+    send("udp", "<189>53: rtr2: Jan  1 00:30:00.000 UTC: %SYS-5-CONFIG_I: Configured")
+    send("udp", "<189>52: rtr2: Dec 31 23:59:58.123 GMT: %SYS-5-CONFIG_I: Configured")
+    expect ask("history rtr2") == [
+      "run 2026-12-31T23:59:58.123Z 2027-01-01T00:30:00.000Z 2 notice local7 127.0.0.1 %SYS-5-CONFIG_I - - - Configured",
+    ]
+
+    send("udp", "<189>5: rtr3: Jan  6 09:00:00.000 CET: %SYS-5-CONFIG_I: Configured")
+    send("udp", "<191>6: rtr3: Jan  6 09:00:01.000: OSPF: Rcv hello")
+    expect ask("history rtr3") == [
+      `run 2027-01-06T08:00:00.000Z 2027-01-06T08:00:00.000Z 1 notice local7 127.0.0.1 %SYS-5-CONFIG_I - - [clock zone="CET"] Configured`,
+      "run 2027-01-06T08:00:01.000Z 2027-01-06T08:00:01.000Z 1 debug local7 127.0.0.1 OSPF - - - Rcv hello",
+    ]
+
+    send("udp", "<11>Dec 31 23:59:58 UTC: link down")
+    send("udp", "<189>: 2027 Jan  6 07:00:00 UTC: %ETHPORT-5-IF_DOWN: down")
+    send("udp", "<14>Jan  6 09:00:00 CRON: done")
+    expect ask("history 127.0.0.1") == [
+      "run 2026-12-31T23:59:58.000Z 2026-12-31T23:59:58.000Z 1 error user 127.0.0.1 - - - - link down",
+      "run 2027-01-06T07:00:00.000Z 2027-01-06T07:00:00.000Z 1 notice local7 127.0.0.1 %ETHPORT-5-IF_DOWN - - - down",
+      "run 2027-01-06T08:00:00.000Z 2027-01-06T08:00:00.000Z 1 info user 127.0.0.1 CRON - - - done",
+    ]
+
+    send("udp", "<14>Jan  6 09:00:00 web1 UTC: x")
+    expect ask("history web1")
+      == ["run 2027-01-06T08:00:00.000Z 2027-01-06T08:00:00.000Z 1 info user 127.0.0.1 UTC - - - x"]
   })
 }
 
