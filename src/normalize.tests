@@ -1,3 +1,4 @@
+import sim
 import ./samples { moment }
 
 const now = "2027-01-06T12:00:00Z"
@@ -109,6 +110,7 @@ fn dated(stamp: Str, received: Str, zone_rule: Str = "UTC0") -> Text {
 }
 
 const berlin = "CET-1CEST,M3.5.0,M10.5.0/3"
+const zone_rules = ["UTC0", berlin, "<+14>-14", "<-12>12", "NZST-12NZDT,M9.5.0,M4.1.0/3"]
 
 test "a December message received in January is dated to the year just ended" {
   day = each(1..=31).zero_pad(2)
@@ -129,7 +131,7 @@ test "a message from the last 300 days, or the next 27, gets its own date and ti
   delay: SecondsLate,
 ) {
   sent = moment("2000-01-01T00:00:00Z") + 1s * since_2000
-  for rule in ["UTC0", berlin, "<+14>-14", "<-12>12", "NZST-12NZDT,M9.5.0,M4.1.0/3"] {
+  for rule in zone_rules {
     local_zone = zone.parse_posix(rule) else panic("not a zone")
     frame = local_zone.format("<13>%b %e %T gate up", sent)
     event = event_of(frame, Arrival { sender: "10.0.0.9", time: sent + 1s * delay }, local_zone)
@@ -152,6 +154,8 @@ const router_headers = [
   ("123: 10.1.1.1: 000456: ", "10.1.1.1"),
 ]
 
+const layouts = ["%b %e %T", "*%b %e %T.000", ".%b %d %T", "*%b %e %Y %T", "%Y %b %e %T"]
+
 test "behind any router's header, and in any layout, a message gets its own time back" (
   since_2000: SecondsIntoCentury,
   delay: SecondsLate,
@@ -159,7 +163,7 @@ test "behind any router's header, and in any layout, a message gets its own time
   sent = moment("2000-01-01T00:00:00Z") + 1s * since_2000
   arrival = Arrival { sender: "10.0.0.9", time: sent + 1s * delay }
   for (header, host) in router_headers {
-    for layout in ["%b %e %T", "*%b %e %T.000", ".%b %d %T", "*%b %e %Y %T", "%Y %b %e %T"] {
+    for layout in layouts {
       frame = "<187>{header}{zone.format(layout, sent)}: %LINK-3-UPDOWN: down"
       event = event_of(frame, arrival, Zone.new_utc()) else panic("the frame is empty")
       expect event.time == sent
@@ -182,11 +186,73 @@ test "text that only resembles a router's header keeps its time of arrival and i
     ("7: gate: up", "7", "gate: up"),
     ("4711 Dec 31 23:59:58 x", "", "4711 Dec 31 23:59:58 x"),
     ("Feb 29 2027 08:00:00 x", "", "Feb 29 2027 08:00:00 x"),
+    ("7: Feb 29 08:00:00 UTC: x", "7", "Feb 29 08:00:00 UTC: x"),
   ] {
     event = read("<13>{body}")
     expect event.time == moment(now) and event.message.host == "10.0.0.9"
     expect event.message.app == app and event.message.text == text
   }
+}
+
+test "a time with a zone's name comes out the same as its new-style twin, in any local zone" (
+  since_2000: SecondsIntoCentury,
+  delay: SecondsLate,
+) {
+  sent = moment("2000-01-01T00:00:00Z") + 1s * since_2000
+  arrival = Arrival { sender: "10.0.0.9", time: sent + 1s * delay }
+  for rule in zone_rules {
+    local_zone = zone.parse_posix(rule) else panic("not a zone")
+    for (header, host) in router_headers {
+      layout = sim.one_of(layouts)
+      (ending, app) = sim.one_of([("link down", "-"), ("ospf: link down", "ospf")])
+      in_utc = "<187>{header}{zone.format(layout, sent)} {sim.one_of(["UTC", "GMT"])}: {ending}"
+      expect event_of(in_utc, arrival, local_zone)
+        == read("<187>1 {sent} {host} {app} - - - link down")
+
+      if header.is_empty() { continue }
+      name = sim.one_of(["PT", "CET", "UTCX", "EASTERN"])
+      local = "<187>{header}{local_zone.format(layout, sent)} {name}: {ending}"
+      event = event_of(local, arrival, local_zone) else panic("the frame is empty")
+      expect local_zone.to_local(event.time) == local_zone.to_local(sent)
+      expect event.message
+        == read("<187>1 - {host} {app} - - [clock zone=\"{name}\"] link down").message
+    }
+  }
+}
+
+test "a word that only resembles a zone's name stays, and the time is local" {
+  local_zone = zone.parse_posix(berlin) else panic("not a zone")
+  for (body, twin) in [
+    ("Jan  6 09:00:00: UTC: x", "- UTC - - - x"),
+    ("Jan  6 09:00:00 gate GMT: x", "gate GMT - - - x"),
+    ("Jan  6 09:00:00 2027 UTC: x", "- - - - - 2027 UTC: x"),
+    ("Jan  6 09:00:00 UTC x", "utc - - - - x"),
+    ("Jan  6 09:00:00 UTC:x", "- - - - - UTC:x"),
+    ("Jan  6 09:00:00 CET: x", "- CET - - - x"),
+    ("2027-01-06T09:00:00+01:00 UTC: x", "- UTC - - - x"),
+    ("7: 2027-01-06T09:00:00+01:00 CET: x", "- CET - - - x"),
+    ("7: Jan  6 09:00:00: UTC: x", "- UTC - - - x"),
+    ("7: Jan  6 09:00:00 utc: x", "- utc - - - x"),
+    ("7: Jan  6 09:00:00 UTC1: x", "- UTC1 - - - x"),
+    ("7: Jan  6 09:00:00 CET x", "- - - - - CET x"),
+    ("7: Jan  6 09:00:00 Z: x", "- Z - - - x"),
+    ("7: Jan  6 09:00:00 MOUNTAIN: x", "- MOUNTAIN - - - x"),
+    ("7: Jan  6 09:00:00 CET: UTC: x", `- UTC - - [clock zone="CET"] x`),
+  ] {
+    expect event_of("<13>{body}", Arrival { sender: "10.0.0.9", time: moment(now) }, local_zone)
+      == read("<13>1 2027-01-06T08:00:00Z {twin}")
+  }
+}
+
+test "with a zone's name too, December is in the year just ended, wherever January has begun" {
+  received = each("2026-12-31T10:00:00Z", "2027-01-01T00:00:00Z", "2027-02-01T11:59:59Z")
+  day = each("01", "31")
+  for rule in zone_rules {
+    expect dated("Dec {day} 23:59:59 UTC:", received, rule) == "2026-12-{day} 23:59:59"
+    expect dated("7: Dec {day} 00:00:00 GMT:", received, rule) == "2026-12-{day} 00:00:00"
+  }
+
+  expect dated("7: Dec {day} 23:59:59 EST:", received, berlin) == "2026-12-{day} 22:59:59"
 }
 
 test "a clock that reaches New Year early is dated to the year about to begin" {
@@ -196,6 +262,10 @@ test "a clock that reaches New Year early is dated to the year about to begin" {
 test "the time and the month of arrival are both taken in the local zone" {
   expect dated("Dec 31 23:59:59", "2026-12-31T23:00:01Z", berlin) == "2026-12-31 22:59:59"
   expect dated("Feb  1 12:00:00", "2026-12-31T23:00:01Z", berlin) == "2027-02-01 11:00:00"
+}
+
+test "a time in UTC gets its year from the local month of arrival too" {
+  expect dated("Feb  1 12:00:00 UTC:", "2026-12-31T23:00:01Z", berlin) == "2027-02-01 12:00:00"
 }
 
 test "in the hour that happens twice, a message is dated to the nearer one" {
