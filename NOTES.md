@@ -5,7 +5,7 @@
 - **May a debug message be stored after an error was discarded?** It may, if it arrives later and fits in room that's left over. It's then the first to go.
 - **Should old errors ever expire?** They don't. Once errors fill the budget, less severe messages are counted as discarded almost as soon as they arrive.
 - **Who may read and send?** Any user of the server's machine may read. Anyone who can reach the syslog port may send, under any host's name, so each run also records its sender's address.
-- **Can devices be in different time zones?** One `--zone` applies to all old-style timestamps.
+- **Can devices be in different time zones?** One `--zone` applies to all old-style timestamps that don't say UTC or GMT.
 - **Should a router's clock be believed when it's marked as not synchronized, as in `*Mar  1`?** It is, like any other device's. One that was never set files its messages under the wrong date.
 - **Is a number after an old-style time a year?** It isn't taken for one, since text may begin with a number. So `Dec 31 23:59:58 2025 sw1 …`, as H3C switches send it, gets an inferred year and its sender's address, and `2025 sw1` stays in the text.
 - **Should a message whose timestamp can't be read keep its host?** It doesn't. One with an RFC 5424 time that has no zone, or an old-style leap second, is kept whole under its sender's address, at its time of arrival, and so its repeats don't fold.
@@ -15,17 +15,19 @@
 ## Rules that must always hold
 1. No error is discarded for space while a debug message remains stored. More widely, nothing is discarded while something less severe is kept.
 2. A folded run has its exact count and its first and last times, and only identical messages fold. Messages that differ only in their times and a router's counters are identical, and any other difference in what's stored keeps them apart.
-3. A December message received in January is dated to the year just ended.
+3. A December message with no year read from its timestamp, received in January, is dated to the year just ended, with or without a zone's name.
 4. No message vanishes. Each one that was saved is either in a host's history or counted as discarded, exactly once.
 5. The data folder stays within the disk budget, and nothing is discarded while the runs fit their share of it.
 6. What a reader has seen survives a crash or a power failure.
 7. Nothing that a sender writes can forge a line of a reader's answer, or control their terminal.
+8. A time marked UTC or GMT is stored with that day and time in UTC, whatever `--zone` is.
 
 ## Other rules
-- An old-style date falls in the twelve months that end with next month, so January, received in December, is in the year about to begin.
+- An old-style date falls in the twelve months that end with next month, so January, received in December, is in the year about to begin. The month of arrival is taken in `--zone`, even for a time in UTC.
 - A local time that a change of the clocks makes ambiguous means the moment nearer to its arrival.
 - An RFC 3339 timestamp is believed, however far off it is. So is a year from 1970 to 2099 that comes before an old-style time, as in `Dec 31 2026 23:59:58` or `2026 Dec 31 23:59:58`.
 - An old-style timestamp may follow a Cisco header, such as `123: core-1: 000456: `. Its name is the host, both of its counters are dropped, and the message id is `-`. With no readable timestamp after it, a leading number may be text, so it stays. A run that was stored with counters as its message id keeps them.
+- The word straight after an old-style time that doesn't end in a colon is a zone's name in two cases. `UTC:` or `GMT:` puts the time in UTC, and is dropped. Behind a router's header, any other two to seven capital letters and a colon are kept as structured data, such as `[clock zone="CET"]`. The app and the text follow either, and no host is looked for.
 - A message with no readable timestamp gets its time of arrival, one with no host gets its sender's address, and one with no priority is user.notice. What wasn't understood stays in the text, such as another vendor's header or February 29 in an ordinary year.
 - Host names ignore case. An empty line isn't a message.
 - Messages are identical if all but their times match, including the sender's address. They fold if the host sent nothing else between them, however long the gap. A sender's own "last message repeated" line is an ordinary message.

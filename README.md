@@ -13,7 +13,7 @@ Build it with `stet build`, and start it:
 | `--read-port PORT` | Where readers connect. They don't sign in, so it's only on 127.0.0.1. |
 | `--data PATH` | The folder that holds the messages. Keep nothing else in it. |
 | `--budget SIZE` | The most that the folder may take: `1G` by default, and at least `32M`. |
-| `--zone NAME` | The time zone of old-style timestamps, such as `Europe/Berlin`. It's UTC by default. |
+| `--zone NAME` | The time zone of old-style timestamps, such as `Europe/Berlin`. It's UTC by default, and doesn't apply to a time that's followed by `UTC:` or `GMT:`. |
 
 A fifth of the budget holds messages and the record of discards, and the rest is working space for the store's journal. The server won't start unless its memory limit (the machine's, or `STET_MEMORY`) is at least the budget plus 128 MiB.
 

@@ -1,4 +1,4 @@
-// Dates an old-style timestamp, which has no time zone and seldom a year.
+// Dates an old-style timestamp, which seldom has a year or a time zone.
 import time
 import zone { Zone }
 
@@ -25,18 +25,28 @@ fn infer_date(month: time.Month, day: Int, today: time.Date) -> time.Date? {
   time.Date.of(infer_year(month, today), month, day)
 }
 
-// What an old-style timestamp says. The day may be one that the month doesn't have.
-pub data Stamp { year: Int? = none, month: time.Month, day: Int, time: time.TimeOfDay }
+// The zone that a timestamp names. A name such as CST is ambiguous, so it doesn't change the time.
+pub type ZoneName = absent | utc | ambiguous(List<u8>)
 
-// Whether `moment` is when the zone's clocks showed the stamp in that year. If they skipped it,
-// it's only near.
+// What an old-style timestamp says. The day may be one that the month doesn't have.
+pub data Stamp {
+  year: Int? = none,
+  month: time.Month,
+  day: Int,
+  time: time.TimeOfDay,
+  zone_name: ZoneName,
+}
+
+// Whether `moment` is when the clocks showed the stamp in that year: those of UTC if it says so,
+// and otherwise the local ones. If they skipped it, it's only near.
 pub spec fn Stamp.is_at(self, moment: Moment, year: Int, local_zone: Zone) -> Bool {
-  time.Date.of(year, @month, @day) is some(date) and {
-    local = zone.LocalTime { date, time: @time }
-    local.is_near(moment)
-      and (local_zone.shows(moment, local)
-        or every other: Moment { not local_zone.shows(other, local) })
-  }
+  date = time.Date.of(year, @month, @day) else return false
+  if @zone_name is :utc { return moment == date.at(@time) }
+
+  local = zone.LocalTime { date, time: @time }
+  local.is_near(moment)
+    and (local_zone.shows(moment, local)
+      or every other: Moment { not local_zone.shows(other, local) })
 }
 
 // Returns the year that has just ended, if it's January in the zone. The calendar's first two
@@ -61,6 +71,7 @@ pub fn Stamp.moment(self, local_zone: Zone, now: Moment) -> Moment? {
     try infer_date(@month, @day, local_zone.to_local(now).date)
   }
 
+  if @zone_name is :utc { return date.at(@time) }
   moment_of(zone.LocalTime { date, time: @time }, local_zone, now)
 }
 

@@ -27,12 +27,17 @@ spec fn is_priority(frame: [u8], size: Int) -> Bool {
       and code <= 191)
 }
 
+spec fn without_line_endings(bytes: [u8]) -> [u8] {
+  last = bytes.find_last_where(byte => byte is not '\r' | '\n' | '\0') else return []
+  bytes[..last + 1]
+}
+
 // Returns none only if the frame has nothing in it but line endings.
 pub fn event_of(frame: [u8], arrival: Arrival, local_zone: Zone) -> Event? {
   // A December message received in January is dated to the year just ended.
   claim every size in 0..=5 {
     if is_priority(frame, size)
-        and rfc3164.december_stamp(frame[size..]) is some(stamp)
+        and rfc3164.december_stamp(without_line_endings(frame[size..])) is some(stamp)
         and dating.year_just_ended(arrival.time, local_zone) is some(year) {
       result is some(event) and stamp.is_at(event.time, year, local_zone)
     }

@@ -2,20 +2,21 @@
 //
 //     Mmm dd hh:mm:ss HOST APP[PROCESS]: TEXT
 //
-// Devices leave out any of those parts. Cisco's routers put their host and counters first:
+// Devices leave out any of those parts. Cisco's routers put their host and counters first, and may
+// name their time zone:
 //
-//     123: HOST: 000456: *Mmm dd yyyy hh:mm:ss: APP: TEXT
+//     123: HOST: 000456: *Mmm dd yyyy hh:mm:ss ZONE: APP: TEXT
 import addr
 import time
 import zone { Zone }
-import ./dating { Stamp, year_just_ended }
+import ./dating { Stamp, year_just_ended, ZoneName }
 import ./message { Event, host_name }
 import ./printable { escape, is_printable }
 
 const name_bytes = ascii_set_where(c => c is 'a'..='z' | 'A'..='Z' | '0'..='9' | '.' | '-' | '_')
 
 // The timestamp, if `body` begins with one in December that's laid out as the RFC has it:
-// "Dec 31 23:59:58 " or "Dec  1 23:59:58 ".
+// "Dec 31 23:59:58 " or "Dec  1 23:59:58 ". It's in UTC if the next word says so.
 pub spec fn december_stamp(body: [u8]) -> Stamp? {
   if body.size < 16 or not body.starts_with("Dec ") or body[6] != ' ' or body[15] != ' ' {
     return none
@@ -25,8 +26,10 @@ pub spec fn december_stamp(body: [u8]) -> Stamp? {
   clock = body[7..15]
   if digits.has(' ') or clock.has(' ') or not clock[7].is_digit() { return none }
   day = try digits.parse_digits(10)
+  (next_word, _) = body[body.skip(16, " ")..].cut(' ')
+  zone_name: ZoneName = if next_word == "UTC:" or next_word == "GMT:" { :utc } else { :absent }
   if 1 <= day <= 31 {
-    Stamp { month: 12, day, time: try time.TimeOfDay.parse(clock) }
+    Stamp { month: 12, day, time: try time.TimeOfDay.parse(clock), zone_name }
   } else {
     none
   }
@@ -50,19 +53,24 @@ pub fn parse(body: [u8], take event: Event, local_zone: Zone) -> Event {
   var rest = body
 
   // With no timestamp, the first word is likelier to be text than a host (RFC 3164, 4.3.2).
-  if cut_timestamp(rest, event.time, local_zone) is some((stated, after_stamp)) {
+  if cut_timestamp(rest, event.time, local_zone) is some((stated, zone_name, after_stamp)) {
     event.time = stated
     (word, after_word) = cut_word(after_stamp)
-    if parse_host(word) is some(host) {
+    if zone_name is :absent and parse_host(word) is some(host) {
       event.message.host = host
       rest = after_word
     } else {
       rest = after_stamp
     }
   } else if cut_router_header(rest) is some((router, after_header))
-      and cut_timestamp(after_header, event.time, local_zone) is some((stated, after_stamp)) {
+      and cut_timestamp(after_header, event.time, local_zone, is_behind_header: true)
+        is some((stated, zone_name, after_stamp)) {
     event.time = stated
     if router is some(host) { event.message.host = host }
+    if zone_name is :ambiguous(name) {
+      event.message.structured_data = escape(concat([`[clock zone="`, name, `"]`]))
+    }
+
     rest = after_stamp
   }
 
@@ -113,16 +121,25 @@ fn cut_label(bytes: [u8]) -> ([u8], [u8])? {
 
 fn is_all_digits(word: [u8]) -> Bool { word.all(byte => byte.is_digit()) }
 
-fn cut_timestamp(bytes: [u8], now: Moment, local_zone: Zone) -> (Moment, [u8])? {
-  if cut_stamp(bytes) is some((stamp, rest)) { return (try stamp.moment(local_zone, now), rest) }
+fn cut_timestamp(
+  bytes: [u8],
+  now: Moment,
+  local_zone: Zone,
+  is_behind_header: Bool = false,
+) -> (Moment, ZoneName, [u8])? {
+  if cut_stamp(bytes, is_behind_header) is some((stamp, rest)) {
+    return (try stamp.moment(local_zone, now), stamp.zone_name, rest)
+  }
 
   // Relays such as rsyslog put an RFC 3339 time in an old-style header.
   (first, rest) = cut_word(bytes)
-  (try time.parse(first), rest)
+  (try time.parse(first), :absent, rest)
 }
 
-fn cut_stamp(bytes: [u8]) -> (Stamp, [u8])? {
-  claim if december_stamp(bytes) is some(stamp) { result is some((found, _)) and found == stamp }
+fn cut_stamp(bytes: [u8], is_behind_header: Bool) -> (Stamp, [u8])? {
+  claim if not is_behind_header and december_stamp(bytes) is some(stamp) {
+    result is some((found, _)) and found == stamp
+  }
 
   (leading_year, after_year) = cut_year(bytes)
   (marked_month, after_month) = cut_word(after_year)
@@ -132,12 +149,31 @@ fn cut_stamp(bytes: [u8]) -> (Stamp, [u8])? {
   month_index = try time.month_names.find_where(name => month.equals_no_case_ascii(name[..3]))
   (day, after_day) = cut_word(after_month)
   (middle_year, after_date) = cut_year(after_day)
-  (clock, rest) = cut_word(after_date)
+  (clock, after_clock) = cut_word(after_date)
+  prove if december_stamp(bytes) is not none { leading_year is none and after_year == bytes }
+  prove if december_stamp(bytes) is not none { month == bytes[..3] and after_month == bytes[4..] }
+  prove if december_stamp(bytes) is not none {
+    day == (if bytes[4] == ' ' { bytes[5..6] } else { bytes[4..6] }) and after_day == bytes[7..]
+  }
+
+  prove if december_stamp(bytes) is not none { middle_year is none and after_date == bytes[7..] }
+  prove if december_stamp(bytes) is not none {
+    clock == bytes[7..15] and after_clock == bytes[16..]
+  }
+
+  // A colon ends the timestamp, so a word such as "OSPF:" after it is the app.
+  (zone_name, rest) = if clock.ends_with(":") {
+    (ZoneName.absent, after_clock)
+  } else {
+    cut_zone_name(after_clock, is_behind_header)
+  }
+
   stamp = Stamp {
     year: leading_year else middle_year,
     month: month_index + 1,
     day: try day.parse_digits(10),
     time: try time.TimeOfDay.parse(clock.strip_suffix(":") else clock),
+    zone_name,
   }
 
   (stamp, rest)
@@ -150,6 +186,18 @@ fn cut_year(bytes: [u8]) -> (Int?, [u8]) {
     (year, rest)
   } else {
     (none, bytes)
+  }
+}
+
+// If the first word isn't a zone's name, this returns all of `bytes`. With no router's header, a
+// word such as "CRON:" is likelier to be the app.
+fn cut_zone_name(bytes: [u8], is_behind_header: Bool) -> (ZoneName, [u8]) {
+  (word, rest) = cut_label(bytes) else return (:absent, bytes)
+  if word == "UTC" or word == "GMT" { return (:utc, rest) }
+  if is_behind_header and 2 <= word.size <= 7 and word.all(byte => byte is 'A'..='Z') {
+    (:ambiguous(word), rest)
+  } else {
+    (:absent, bytes)
   }
 }
 
