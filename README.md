@@ -70,8 +70,10 @@ The proofs take the libraries' word for the store's tables and for time zones. T
 - Messages leave the inbox once each and in order, and the writer starts to save each batch that it takes. However often that's tried, the batch is counted at most once. That the save goes through is only tested.
 
 **Dating**
-- A message that begins as `<34>Dec 31 23:59:58 ` does, with any priority or none, and that arrives in January in the zone, is dated to that day and time in the year just ended. (If the zone's clocks skipped that time, it's only proved to be within eight days.) The proof goes from the message's bytes to its time. Other layouts of a timestamp, such as a router's, are only tested, and so is passing on the clock and `--zone`.
-- The year that's inferred for any month puts it no later than next month, and no more than ten months back. That a message from another month than December ends up in that year is only tested.
+- A message that begins as `<34>Dec 31 23:59:58 ` does, with any priority or none, and that arrives in January in the zone, is dated to that day and time in the year just ended. That's in UTC if the next word is `UTC:` or `GMT:`, and otherwise in the zone. (If the zone's clocks skipped that time, it's only proved to be within eight days.)
+- One that begins as `<34>Jan  6 09:00:00 UTC: ` does, in any month and with `GMT:` too, is dated to exactly that day and time in UTC, in the inferred year, whatever the zone is. That year has to have such a day.
+- Those two proofs go from the message's bytes to its time. Other layouts of a timestamp, such as one behind a router's header, are only tested, and so is passing on the clock and `--zone`.
+- The year that's inferred for any month puts it no later than next month, and no more than ten months back. That a local time in another month than December ends up in that year is only tested.
 
 **Printing**
 - No field of a received message has a line ending, or any other character that could control a terminal. Joining the fields into a line is only tested.

@@ -56,6 +56,14 @@ pub spec fn year_just_ended(now: Moment, local_zone: Zone) -> Int? {
   if today.month == 1 and today.year > 1 { today.year - 1 } else { none }
 }
 
+// The moment that a stamp with no year stands for, if it says UTC and the inferred year has its
+// day.
+pub spec fn Stamp.utc_moment(self, local_zone: Zone, now: Moment) -> Moment? {
+  if @year is not none or @zone_name is not :utc { return none }
+  year = infer_year(@month, local_zone.to_local(now).date)
+  (try time.Date.of(year, @month, @day)).at(@time)
+}
+
 // Returns none if the year, whether stated or inferred, has no such day.
 pub fn Stamp.moment(self, local_zone: Zone, now: Moment) -> Moment? {
   claim if @year is none

@@ -37,9 +37,19 @@ pub fn event_of(frame: [u8], arrival: Arrival, local_zone: Zone) -> Event? {
   // A December message received in January is dated to the year just ended.
   claim every size in 0..=5 {
     if is_priority(frame, size)
-        and rfc3164.december_stamp(without_line_endings(frame[size..])) is some(stamp)
+        and rfc3164.usual_stamp(without_line_endings(frame[size..])) is some(stamp)
+        and stamp.month == 12
         and dating.year_just_ended(arrival.time, local_zone) is some(year) {
       result is some(event) and stamp.is_at(event.time, year, local_zone)
+    }
+  }
+
+  // A time that says UTC isn't shifted, whatever the local zone is.
+  claim every size in 0..=5 {
+    if is_priority(frame, size)
+        and rfc3164.usual_stamp(without_line_endings(frame[size..])) is some(stamp)
+        and stamp.utc_moment(local_zone, arrival.time) is some(moment) {
+      result is some(event) and event.time == moment
     }
   }
 
@@ -47,6 +57,13 @@ pub fn event_of(frame: [u8], arrival: Arrival, local_zone: Zone) -> Event? {
 
   line = frame[..(try frame.find_last_where(byte => not line_endings.has(byte))) + 1]
   (priority, body) = cut_priority(line) else (default_priority, line)
+  prove every size in 0..=5 {
+    if is_priority(frame, size)
+        and rfc3164.usual_stamp(without_line_endings(frame[size..])) is not none {
+      body == without_line_endings(frame[size..]) and body[0].is_letter()
+    }
+  }
+
   defaults = Event {
     time: arrival.time,
     message: Message {

@@ -15,39 +15,63 @@ import ./printable { escape, is_printable }
 
 const name_bytes = ascii_set_where(c => c is 'a'..='z' | 'A'..='Z' | '0'..='9' | '.' | '-' | '_')
 
-// The timestamp, if `body` begins with one in December that's laid out as the RFC has it:
-// "Dec 31 23:59:58 " or "Dec  1 23:59:58 ". It's in UTC if the next word says so.
-pub spec fn december_stamp(body: [u8]) -> Stamp? {
-  if body.size < 16 or not body.starts_with("Dec ") or body[6] != ' ' or body[15] != ' ' {
-    return none
+spec fn usual_month(name: [u8]) -> time.Month? {
+  claim if result is not none {
+    name.size == 3 and every byte in name { byte.is_letter() }
   }
 
+  names = ["Jan", "Feb", "Mar", "Apr", "May", "Jun", "Jul", "Aug", "Sep", "Oct", "Nov", "Dec"]
+  (try names.find_where(each => name == each)) + 1
+}
+
+// Whether the first word is "UTC:" or "GMT:".
+spec fn says_utc(bytes: [u8]) -> Bool {
+  claim if bytes.starts_with("UTC: ") or bytes.starts_with("GMT: ") { result }
+
+  rest = bytes[bytes.skip(0, " ")..]
+  (rest.starts_with("UTC:") or rest.starts_with("GMT:")) and (rest.size == 4 or rest[4] == ' ')
+}
+
+// The timestamp, if `body` begins with one that's laid out as the RFC has it:
+// "Dec 31 23:59:58 " or "Jan  1 23:59:58 ". It's in UTC if the next word says so.
+pub spec fn usual_stamp(body: [u8]) -> Stamp? {
+  if body.size < 16 or body[3] != ' ' or body[6] != ' ' or body[15] != ' ' { return none }
+  month = try usual_month(body[..3])
   digits = if body[4] == ' ' { body[5..6] } else { body[4..6] }
   clock = body[7..15]
   if digits.has(' ') or clock.has(' ') or not clock[7].is_digit() { return none }
   day = try digits.parse_digits(10)
-  (next_word, _) = body[body.skip(16, " ")..].cut(' ')
-  zone_name: ZoneName = if next_word == "UTC:" or next_word == "GMT:" { :utc } else { :absent }
+  zone_name: ZoneName = if says_utc(body[16..]) { :utc } else { :absent }
   if 1 <= day <= 31 {
-    Stamp { month: 12, day, time: try time.TimeOfDay.parse(clock), zone_name }
+    Stamp { month, day, time: try time.TimeOfDay.parse(clock), zone_name }
   } else {
     none
   }
 }
 
-// The claims on December would say nothing if no real timestamp had that layout.
+// The claims on dating would say nothing if no real timestamp had that layout.
 pub proof fn usual_stamps_are_covered() {
-  claim december_stamp("Dec 31 23:59:58 gate up") is some(stamp) and stamp.day == 31
-  claim december_stamp("Dec  1 00:00:00 gate up") is some(stamp) and stamp.day == 1
+  claim usual_stamp("Dec 31 23:59:58 gate up") is some(stamp)
+    and (stamp.month, stamp.day) == (12, 31)
+    and stamp.zone_name is :absent
+  claim usual_stamp("Dec  1 00:00:00 gate up") is some(stamp)
+    and (stamp.month, stamp.day) == (12, 1)
+  claim usual_stamp("Jan  6 09:00:00 UTC: up") is some(stamp) and stamp.zone_name is :utc
 }
 
 // `event` starts with the time of arrival and the sender's address, which stand if `body` has no
 // time or no host.
 pub fn parse(body: [u8], take event: Event, local_zone: Zone) -> Event {
   claim if (old event).message.is_printable() { result.message.is_printable() }
-  claim if december_stamp(body) is some(stamp)
+  claim if usual_stamp(body) is some(stamp)
+      and stamp.month == 12
       and year_just_ended(old event.time, local_zone) is some(year) {
     stamp.is_at(result.time, year, local_zone)
+  }
+
+  claim if usual_stamp(body) is some(stamp)
+      and stamp.utc_moment(local_zone, old event.time) is some(moment) {
+    result.time == moment
   }
 
   var rest = body
@@ -137,7 +161,7 @@ fn cut_timestamp(
 }
 
 fn cut_stamp(bytes: [u8], is_behind_header: Bool) -> (Stamp, [u8])? {
-  claim if not is_behind_header and december_stamp(bytes) is some(stamp) {
+  claim if not is_behind_header and usual_stamp(bytes) is some(stamp) {
     result is some((found, _)) and found == stamp
   }
 
@@ -145,21 +169,19 @@ fn cut_stamp(bytes: [u8], is_behind_header: Bool) -> (Stamp, [u8])? {
   (marked_month, after_month) = cut_word(after_year)
 
   // A router marks the time like this while its clock isn't synchronized.
-  month = marked_month.strip_prefix("*") else marked_month.strip_prefix(".") else marked_month
-  month_index = try time.month_names.find_where(name => month.equals_no_case_ascii(name[..3]))
+  month_name = marked_month.strip_prefix("*") else marked_month.strip_prefix(".") else marked_month
+  month = try parse_month(month_name)
   (day, after_day) = cut_word(after_month)
   (middle_year, after_date) = cut_year(after_day)
   (clock, after_clock) = cut_word(after_date)
-  prove if december_stamp(bytes) is not none { leading_year is none and after_year == bytes }
-  prove if december_stamp(bytes) is not none { month == bytes[..3] and after_month == bytes[4..] }
-  prove if december_stamp(bytes) is not none {
+  prove if usual_stamp(bytes) is not none { leading_year is none and after_year == bytes }
+  prove if usual_stamp(bytes) is not none { month_name == bytes[..3] and after_month == bytes[4..] }
+  prove if usual_stamp(bytes) is not none {
     day == (if bytes[4] == ' ' { bytes[5..6] } else { bytes[4..6] }) and after_day == bytes[7..]
   }
 
-  prove if december_stamp(bytes) is not none { middle_year is none and after_date == bytes[7..] }
-  prove if december_stamp(bytes) is not none {
-    clock == bytes[7..15] and after_clock == bytes[16..]
-  }
+  prove if usual_stamp(bytes) is not none { middle_year is none and after_date == bytes[7..] }
+  prove if usual_stamp(bytes) is not none { clock == bytes[7..15] and after_clock == bytes[16..] }
 
   // A colon ends the timestamp, so a word such as "OSPF:" after it is the app.
   (zone_name, rest) = if clock.ends_with(":") {
@@ -170,13 +192,19 @@ fn cut_stamp(bytes: [u8], is_behind_header: Bool) -> (Stamp, [u8])? {
 
   stamp = Stamp {
     year: leading_year else middle_year,
-    month: month_index + 1,
+    month,
     day: try day.parse_digits(10),
     time: try time.TimeOfDay.parse(clock.strip_suffix(":") else clock),
     zone_name,
   }
 
   (stamp, rest)
+}
+
+fn parse_month(word: [u8]) -> time.Month? {
+  claim if usual_month(word) is some(month) { result == month }
+
+  (try time.month_names.find_where(name => word.equals_no_case_ascii(name[..3]))) + 1
 }
 
 // If the first word isn't a year, this returns all of `bytes`. Other numbers may be counters.
@@ -192,6 +220,9 @@ fn cut_year(bytes: [u8]) -> (Int?, [u8]) {
 // If the first word isn't a zone's name, this returns all of `bytes`. With no router's header, a
 // word such as "CRON:" is likelier to be the app.
 fn cut_zone_name(bytes: [u8], is_behind_header: Bool) -> (ZoneName, [u8]) {
+  claim (result.0 is :utc) == says_utc(bytes)
+  claim is_behind_header or result.0 is not :ambiguous(_)
+
   (word, rest) = cut_label(bytes) else return (:absent, bytes)
   if word == "UTC" or word == "GMT" { return (:utc, rest) }
   if is_behind_header and 2 <= word.size <= 7 and word.all(byte => byte is 'A'..='Z') {
