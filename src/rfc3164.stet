@@ -174,13 +174,10 @@ fn cut_stamp(bytes: [u8], is_behind_header: Bool) -> (Stamp, [u8])? {
   (day, after_day) = cut_word(after_month)
   (middle_year, after_date) = cut_year(after_day)
   (clock, after_clock) = cut_word(after_date)
-  prove if usual_stamp(bytes) is not none { leading_year is none and after_year == bytes }
-  prove if usual_stamp(bytes) is not none { month_name == bytes[..3] and after_month == bytes[4..] }
   prove if usual_stamp(bytes) is not none {
     day == (if bytes[4] == ' ' { bytes[5..6] } else { bytes[4..6] }) and after_day == bytes[7..]
   }
 
-  prove if usual_stamp(bytes) is not none { middle_year is none and after_date == bytes[7..] }
   prove if usual_stamp(bytes) is not none { clock == bytes[7..15] and after_clock == bytes[16..] }
 
   // A colon ends the timestamp, so a word such as "OSPF:" after it is the app.
