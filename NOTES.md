@@ -1,44 +1,42 @@
 # Notes
 
 ## Open questions
-- **Does the disk budget mean the folder's real size?** It's taken to. The price is that only a fifth of it holds rows, since the store needs the rest for its journal (src/budget.stet).
-- **May a debug message be stored after an error was discarded?** It may, if it arrives later and fits in room that's left over. It's then the first to go.
-- **Should old errors ever expire?** They don't. Once errors fill the budget, less severe messages are counted as discarded almost as soon as they arrive.
-- **Who may read and send?** Any user of the server's machine may read. Anyone who can reach the syslog port may send, under any host's name, so each run also records its sender's address.
-- **Can devices be in different time zones?** One `--zone` applies to all old-style timestamps that don't say UTC or GMT.
-- **Should a router's clock be believed when it's marked as not synchronized, as in `*Mar  1`?** It is, like any other device's. One that was never set files its messages under the wrong date.
-- **Is a number after an old-style time a year?** It isn't taken for one, since text may begin with a number. So `Dec 31 23:59:58 2025 sw1 …`, as H3C switches send it, gets an inferred year and its sender's address, and `2025 sw1` stays in the text.
-- **Should a message whose timestamp can't be read keep its host?** It doesn't. One with an RFC 5424 time that has no zone, or an old-style leap second, is kept whole under its sender's address, at its time of arrival, and so its repeats don't fold.
-- **Is the word after an old-style timestamp always a host?** It's taken for one if it looks like a name, as RFC 3164 has it. So a printer that sends `Jan  6 10:00:00 Paper jam`, with no name, is filed under `paper`.
-- **Should errors go first when the disk fills before the budget does?** They don't. Nothing is discarded to make room, and messages wait in the order that they came, so a datagram with an error can be dropped behind debug messages.
+None.
 
 ## Rules that must always hold
 1. No error is discarded for space while a debug message remains stored. More widely, nothing is discarded while something less severe is kept.
 2. A folded run has its exact count and its first and last times, and only identical messages fold. Messages that differ only in their times and a router's counters are identical, and any other difference in what's stored keeps them apart.
 3. A December message with no year read from its timestamp, received in January, is dated to the year just ended, with or without a zone's name.
 4. No message vanishes. Each one that was saved is either in a host's history or counted as discarded, exactly once.
-5. The data folder stays within the disk budget, and nothing is discarded while the runs fit their share of it.
+5. The data folder's real size stays within the disk budget, and nothing is discarded while the runs fit their share of it.
 6. What a reader has seen survives a crash or a power failure.
 7. Nothing that a sender writes can forge a line of a reader's answer, or control their terminal.
 8. A time marked UTC or GMT is stored with that day and time in UTC, whatever `--zone` is.
 
 ## Other rules
+- One `--zone` applies to every device's old-style timestamps, apart from those that say UTC or GMT.
 - An old-style date falls in the twelve months that end with next month, so January, received in December, is in the year about to begin. The month of arrival is taken in `--zone`, even for a time in UTC.
 - A local time that a change of the clocks makes ambiguous means the moment nearer to its arrival.
 - An RFC 3339 timestamp is believed, however far off it is. So is a year from 1970 to 2099 that comes before an old-style time, as in `Dec 31 2026 23:59:58` or `2026 Dec 31 23:59:58`.
+- A number after an old-style time isn't taken for a year, since text may begin with a number. So `Dec 31 23:59:58 2025 sw1 …`, as H3C switches send it, gets an inferred year and its sender's address, and `2025 sw1` stays in the text.
+- A router's clock is believed even if it's marked as not synchronized, as in `*Mar  1`. One that was never set files its messages under the wrong date.
 - An old-style timestamp may follow a Cisco header, such as `123: core-1: 000456: `. Its name is the host, both of its counters are dropped, and the message id is `-`. With no readable timestamp after it, a leading number may be text, so it stays. A run that was stored with counters as its message id keeps them.
 - The word straight after an old-style time that doesn't end in a colon is a zone's name in two cases. `UTC:` or `GMT:` puts the time in UTC, and is dropped. Behind a router's header, any other two to seven capital letters and a colon are kept as structured data, such as `[clock zone="CET"]`. The app and the text follow either, and no host is looked for.
 - A message with no readable timestamp gets its time of arrival, one with no host gets its sender's address, and one with no priority is user.notice. What wasn't understood stays in the text, such as another vendor's header or February 29 in an ordinary year.
+- A message whose timestamp can't be read, such as an RFC 5424 time with no zone or an old-style leap second, is kept whole under its sender's address. That timestamp is then part of its text, so its repeats don't fold.
 - Host names ignore case. An empty line isn't a message.
 - Messages are identical if all but their times match, including the sender's address. They fold if the host sent nothing else between them, however long the gap. A sender's own "last message repeated" line is an ordinary message.
 - A run's first and last times are its earliest and latest, in whatever order they arrived.
+- A debug message may be stored after an error was discarded, if it arrives later and fits in room that's left over. It's then the first to go.
+- Errors never expire. Once they fill the budget, less severe messages are counted as discarded almost as soon as they arrive.
 - Of equally severe runs, the one that arrived first is discarded first, and it goes whole.
 - A discarded run is counted under the day, in UTC, of its last time. An answer has the `unattributed` lines and then the host's by day, each from the least severe to the most. Runs with the same last time are in the order that they began.
 - A time filter includes both of its ends. A run or a discard line that overlaps it is shown with its whole count.
 - Over TCP, a number is a message's length only if a space and a priority follow it, as in `9 <13>hello`. Anything else is a line.
 - A TCP message is truncated if it's over 64 KiB, stalls for a minute or is cut off. Truncated messages never fold.
 - A clean shutdown takes up to 15 seconds to read what has arrived by TCP, reads datagrams until that's done, and saves all that it has read. A crash loses what wasn't saved yet.
-- If the disk is slow, or fills before the budget does, messages wait in memory and TCP senders are held back. Past 32 MiB of them, the system drops datagrams, and those aren't counted.
+- If the disk is slow, or fills before the budget does, nothing is discarded to make room. Messages wait in memory in the order that they came, and TCP senders are held back. Past 32 MiB of them, the system drops datagrams, even an error behind debug messages, and those aren't counted.
 - A smaller budget takes effect just after the next start. The folder is over it until the journal has been rewritten.
+- Any user of the server's machine may read. Anyone who can reach the syslog port may send, under any host's name, so each run also records its sender's address.
 - A request may be up to 4 KiB. At most 64 readers may be connected, and any more get no answer. One that's idle for ten minutes is disconnected.
 - While over half of the memory is in use, a slow answer is cut off, with no `end`, once newer messages have been saved.

@@ -54,11 +54,18 @@ Times are in UTC, and a missing field is `-`. A backslash is written as `\\`, an
 
 A host has a `discarded` line for each day and severity. When that record fills too, its stalest lines join the `unattributed` totals, which may be any host's.
 
+## Limits
+The input can't settle these:
+- A device that sends no name can be filed under its text's first word. The word after an old-style timestamp is the host if it looks like a name, so `Jan  6 10:00:00 Paper jam` is filed under `paper`.
+- A router's header is only read if it begins with its counter, or that counter's colon, and a timestamp follows it, as in `7: rtr1: Jan  6 09:00:00: ` or `: Jan  6 09:00:00: `. Any other stays in the message, along with its counters.
+- A zone's name other than UTC or GMT doesn't change the time. Such names are ambiguous, so a router's `09:00:00 CET:` is still read in `--zone`.
+- A TCP line that begins like `404 <13>` is taken for a counted message.
+
 ## What's proved, and what's tested
 The proofs take the libraries' word for the store's tables and for time zones. They're about calls that return, and about a folder that only this server has written.
 
 **Folding**
-- A message folds if, and only if, it's identical to its host's previous one, isn't truncated, and that one's run is still stored. That adds one to the run's count and leaves it with the earliest and latest times. Any other message begins a run, and no other run changes.
+- A message folds if, and only if, it's identical to its host's previous one, isn't truncated, and that one's run is still stored. That adds one to the run's count and leaves it with the earliest and latest times. Any other message begins a run, and no other run changes. That a router's counters are dropped first, so that its repeats are identical, is only tested.
 
 **Discarding**, after each batch and each step of a cut in the budget
 - Nothing stored is less severe than anything that was just discarded, even if that arrived in the same batch. So no error goes while a debug message remains. Of equally severe runs, the oldest goes first.
