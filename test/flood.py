@@ -126,6 +126,20 @@ def check_flapping_link(folder):
         assert [line[-1] for line in ask("history web1")] == ["failed"]
 
 
+def check_largest_from_router(folder):
+    """Each message is 64 KiB, most of which is either its text or its counter."""
+    stamp = b": rtr1: Jan  6 2027 09:00:00 CET: "
+    filler = 65_536 - len(b"<187>1" + stamp)
+    with running(folder), socket.create_connection(SYSLOG) as device:
+        for digit in b"1", b"2":
+            device.sendall(b"<187>" + digit + stamp + b"x" * filler + b"\n")
+        for digit in b"1", b"2":
+            device.sendall(b"<187>" + digit * filler + stamp + b"x\n")
+        wait_until_saved(4)
+        runs = [(line[3], line[-2], len(line[-1])) for line in ask("history rtr1")]
+        assert runs == [("2", 'zone="CET"]', filler), ("2", 'zone="CET"]', 1)]
+
+
 def check_queued_datagrams(folder):
     for _ in range(5):  # The server may notice either the signal or the datagrams first.
         with running(folder) as server, socket.socket(type=socket.SOCK_DGRAM) as device:
@@ -177,6 +191,7 @@ def from_new_host(i):
 assert start("unused", LEAST_MEMORY // 2).wait(30) == 2, "a budget too large for memory was taken"
 check_crowd("crowd")
 check_flapping_link("flapping")
+check_largest_from_router("largest-router")
 check_queued_datagrams("queued")
 check_flood("smallest", BUDGET // 100, lambda i: b"<191>%d" % i)
 check_flood("largest", BUDGET // 30_000, lambda i: largest(i, b"x"))
