@@ -12,6 +12,8 @@ None.
 6. What a reader has seen survives a crash or a power failure.
 7. Nothing that a sender writes can forge a line of a reader's answer, or control their terminal.
 8. A time marked UTC or GMT is stored with that day and time in UTC, whatever `--zone` is.
+9. A search never hides a gap. Every saved message that meets its filters is in exactly one `run`, `omitted`, `discarded` or `unattributed` line, and `count` agrees with it.
+10. No request, however heavy its patterns or slow its reader, stops messages from being saved or starves other readers. An answer may be cut off when memory is short.
 
 ## Other rules
 - One `--zone` applies to every device's old-style timestamps, apart from those that say UTC or GMT.
@@ -32,6 +34,10 @@ None.
 - Of equally severe runs, the one that arrived first is discarded first, and it goes whole.
 - A discarded run is counted under the day, in UTC, of its last time. An answer has the `unattributed` lines and then the host's by day, each from the least severe to the most. Runs with the same last time are in the order that they began.
 - A time filter includes both of its ends. A run or a discard line that overlaps it is shown with its whole count.
+- An age may be any whole number, and counts back from when the request is read. If `since`, `until` or `severity` is given twice, the last one counts.
+- A filter's value is only quoted if it begins with a quote, so `has=user="Bob"` looks for those quotes too. A pattern or a text that isn't UTF-8 is refused, since no answer has such bytes.
+- A pattern is compared with a missing app as `-`, so `app=*` finds those runs too. A `host` pattern that no host could match finds nothing, and isn't an error. Only one without `*` is read as an address.
+- `sender=::ffff:10.0.0.1` is that IPv4 sender, as it would be for a host. With `/BITS` it's an IPv6 network, which holds none.
 - Over TCP, a number is a message's length only if a space and a priority follow it, as in `9 <13>hello`. Anything else is a line.
 - A TCP message is truncated if it's over 64 KiB, stalls for a minute or is cut off. Truncated messages never fold.
 - A clean shutdown takes up to 15 seconds to read what has arrived by TCP, reads datagrams until that's done, and saves all that it has read. A crash loses what wasn't saved yet.
@@ -40,3 +46,4 @@ None.
 - Any user of the server's machine may read. Anyone who can reach the syslog port may send, under any host's name, so each run also records its sender's address.
 - A request may be up to 4 KiB. At most 64 readers may be connected, and any more get no answer. One that's idle for ten minutes is disconnected.
 - While over half of the memory is in use, a slow answer is cut off, with no `end`, once newer messages have been saved.
+- A search or a count that has gathered thousands of runs or values is cut off then too, even if nothing newer has been saved. Those that are being sent go before those that are still gathering.
