@@ -44,7 +44,7 @@ A request is one line. Its answer is some lines and then `end`, or else one line
 | `hosts` | A line for each host |
 | `status` | The messages received, the runs stored, and the bytes that they use of their room |
 
-The filters are `since=TIME` and `until=TIME`, in RFC 3339, and `severity=NAME`, which means that severity or worse: `emergency`, `alert`, `critical`, `error`, `warning`, `notice`, `info` or `debug`.
+The filters are `since=TIME` and `until=TIME`, and `severity=NAME`, which means that severity or worse: `emergency`, `alert`, `critical`, `error`, `warning`, `notice`, `info` or `debug`. A time is in RFC 3339, or is an age: a whole number and `s`, `m`, `h` or `d`, so `since=15m` means 15 minutes ago.
 
     run FIRST LAST COUNT SEVERITY FACILITY SENDER APP PROCESS MESSAGE-ID STRUCTURED-DATA TEXT
     discarded FIRST LAST COUNT SEVERITY

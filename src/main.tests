@@ -234,6 +234,21 @@ test "a history is one host's, in time order, by time and severity" {
   })
 }
 
+test "a time may be an age, however great" {
+  with_server(() => {
+    send("udp", "<11>1 0000-01-01T00:00:00Z a - - - - ancient")
+    send("udp", "<11>1 - a - - - - earlier")
+    wait(20m)
+    send("udp", "<11>1 - a - - - - recent")
+    expect history("a since=15m") == ["1 recent"]
+    expect history("a since=1h until=15m") == ["1 earlier"]
+
+    age = each("1000000d", "{"9".repeat(30)}d")
+    expect history("a since={age}") == ["1 ancient", "1 earlier", "1 recent"]
+    expect history("a until={age}").is_empty()
+  })
+}
+
 test "a message can't forge a line of an answer" {
   with_server(() => {
     send("udp", "<11>1 - a - - - - x\nend\nrun")

@@ -5,13 +5,9 @@ import ./message { host_name, Severity }
 import ./runs { Run }
 import ./state { Room, State }
 import ./tally { Tally }
+import ./window { Window }
 
-pub data Query {
-  host: Text,
-  since: Moment = Moment.from_ms(time.min_millis),
-  until: Moment? = none,
-  severity: Severity = :debug,  // the least severe that's wanted
-}
+pub data Query { host: Text, window: Window = Window {} }
 
 pub type Request = history(Query) | discarded(Query) | hosts | status
 
@@ -24,40 +20,55 @@ pub table Refusal | text: Str {
   backward_range  | "since is later than until"
 }
 
-// Only a tally's first and last times are known, so it matches if the range overlaps that span.
-pub fn Query.matches(self, severity: Severity, tally: Tally) -> Bool {
-  if @until is some(until) and tally.first > until { return false }
-  tally.last >= @since and severity.rank >= @severity.rank
-}
-
-pub fn parse_request(line: [u8]) -> Request fails Refusal {
+// An age counts back from `now`.
+pub fn parse_request(line: [u8], now: Moment) -> Request fails Refusal {
   words = line.words().list()
   command = words.first() else fail :unknown_command
   match command.utf8_lossy() {
-    "history" => :history(parse_query(words[1..]))
-    "discarded" => :discarded(parse_query(words[1..]))
+    "history" => :history(parse_query(words[1..], now))
+    "discarded" => :discarded(parse_query(words[1..], now))
     "hosts" if words.size == 1 => :hosts
     "status" if words.size == 1 => :status
     else => fail :unknown_command
   }
 }
 
-fn parse_query(words: [[u8]]) -> Query fails Refusal {
+fn parse_query(words: [[u8]], now: Moment) -> Query fails Refusal {
   host = words.first() else fail :bad_host
   var query = Query { host: host_name(host) else fail :bad_host }
   for word in words[1..] {
     (name, given) = word.cut('=')
     value = given else fail :bad_filter
-    match name.utf8_lossy() {
-      "since" => query.since = time.parse(value) else fail :bad_time
-      "until" => query.until = some(time.parse(value) else fail :bad_time)
-      "severity" => query.severity = Severity.from_name(value.utf8_lossy()) else fail :bad_severity
-      else => fail :bad_filter
-    }
+    if not narrow(edit query.window, name, value, now) { fail :bad_filter }
   }
 
-  if query.until is some(until) and until < query.since { fail :backward_range }
+  if query.window.is_backward() { fail :backward_range }
   query
+}
+
+// Returns false if `name` isn't one of a window's filters.
+fn narrow(edit window: Window, name: [u8], value: [u8], now: Moment) -> Bool fails Refusal {
+  match name.utf8_lossy() {
+    "since" => window.since = parse_time(value, now) else fail :bad_time
+    "until" => window.until = some(parse_time(value, now) else fail :bad_time)
+    "severity" => window.severity = Severity.from_name(value.utf8_lossy()) else fail :bad_severity
+    else => return false
+  }
+
+  true
+}
+
+// Reads a timestamp, or an age such as "15m".
+fn parse_time(value: [u8], now: Moment) -> Moment? {
+  unit = match try value.last() {
+    's' => 1s
+    'm' => 1m
+    'h' => 1h
+    'd' => 24h
+    else => return time.parse(value)
+  }
+
+  now - unit * (try value[..value.size - 1].parse_size_clamped())
 }
 
 pub fn run_line(run: Run) -> Text {

@@ -1,48 +1,48 @@
 import zone { Zone }
 import ./normalize { Arrival }
-import ./samples { moment, tally_of }
+import ./samples { moment }
 
-expect parse_request("history GATE") == :history(Query { host: "gate" })
+fn parse(line: [u8]) -> Request { parse_request(line, moment("2027-01-06T12:00:00Z")) }
 
-expect parse_request("history a severity=error until=2027-01-06T13:00:00+01:00")
-  == :history(Query { host: "a", severity: :error, until: moment("2027-01-06T12:00:00Z") })
+expect parse("history GATE") == :history(Query { host: "gate" })
 
-expect parse_request("") fails :unknown_command
-expect parse_request("history") fails :bad_host
-expect parse_request("history severity=error") fails :bad_host
-expect parse_request("history a error") fails :bad_filter
-expect parse_request("history a since=today") fails :bad_time
-expect parse_request("history a until=today") fails :bad_time
-expect parse_request("history a level=error") fails :bad_filter
-expect parse_request("history a severity=3") fails :bad_severity
+expect parse("history a severity=error until=2027-01-06T13:00:00+01:00") == :history(Query {
+  host: "a",
+  window: Window { severity: :error, until: moment("2027-01-06T12:00:00Z") },
+})
 
-expect parse_request(
+expect parse("") fails :unknown_command
+expect parse("history") fails :bad_host
+expect parse("history severity=error") fails :bad_host
+expect parse("history a error") fails :bad_filter
+expect parse("history a since=today") fails :bad_time
+expect parse("history a until=today") fails :bad_time
+expect parse("history a level=error") fails :bad_filter
+expect parse("history a severity=3") fails :bad_severity
+
+expect parse(
   "history a since=2027-01-02T00:00:00Z until=2027-01-01T00:00:00Z"
 ) fails :backward_range
 
-test "a range includes its ends, and matches a run that it overlaps" {
-  for (since, until, is_match) in [
-    (0, 9, false),
-    (0, 10, true),
-    (12, 13, true),
-    (20, 30, true),
-    (21, 30, false),
+test "an age counts back from the request" {
+  for (age, expected) in [
+    ("0s", "2027-01-06T12:00:00Z"),
+    ("90s", "2027-01-06T11:58:30Z"),
+    ("15m", "2027-01-06T11:45:00Z"),
+    ("025h", "2027-01-05T11:00:00Z"),
+    ("7d", "2026-12-30T12:00:00Z"),
   ] {
-    query = Query {
-      host: "a",
-      since: Moment.from_seconds(since),
-      until: Moment.from_seconds(until),
-    }
-
-    expect query.matches(:debug, tally_of(2, 10, 20)) == is_match
+    window = Window { since: moment(expected), until: moment(expected) }
+    expect parse("discarded a since={age} until={age}") == :discarded(Query { host: "a", window })
   }
 }
 
-test "a severity matches itself and all that are worse" {
-  query = Query { host: "a", severity: :error }
-  expect Severity.all.filter(severity => query.matches(severity, tally_of(1, 0, 0)))
-    == [:emergency, :alert, :critical, :error]
+test "an age is a whole number and one unit" {
+  age = each("", "m", "15", "-1h", "+1h", "1.5h", "1H", "1w", "1ms", "1h30m", "1_0s", `"1h"`)
+  expect parse("history a since={age}") fails :bad_time
 }
+
+expect parse("history a since=1h until=2h") fails :backward_range
 
 fn line_for(frame: [u8]) -> Text {
   arrival = Arrival { sender: "10.0.0.9", time: Moment.epoch() }

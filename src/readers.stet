@@ -6,6 +6,7 @@ import ./budget
 import ./discards { Discard }
 import ./protocol { Query, Request }
 import ./state { database, Room, State }
+import ./window { Window }
 
 const max_line_size = 4_096
 const rows_per_piece = 256
@@ -29,7 +30,7 @@ pub fn handle_connection(edit connection: Connection, room: Room) {
       continue
     }
 
-    request = protocol.parse_request(line) catch refusal {
+    request = protocol.parse_request(line, Clock.now()) catch refusal {
       connection.send("error {refusal.text}\n")
       if refusal is :unknown_command { return }  // It may be speaking another protocol.
       continue
@@ -71,20 +72,23 @@ pub fn send_goodbye(_socket: net.Conn, _reason: listener.EndReason) {}
 
 fn send_runs(edit connection: Connection, edit answer: Answer, state: State, query: Query) {
   runs = state.runs.rows.all_by(it => it.history).under(query.host)
-  for row in runs.from((query.host, query.since)) {
+  for row in runs.from((query.host, query.window.since)) {
     run = row.value()
-    if query.matches(run.message.severity, run.tally) { answer.lines.add(protocol.run_line(run)) }
+    if query.window.matches(run.message.severity, run.tally) {
+      answer.lines.add(protocol.run_line(run))
+    }
+
     answer.finish_row(edit connection)
   }
 }
 
 fn send_discards(edit connection: Connection, edit answer: Answer, state: State, query: Query) {
   for row in state.discards.unattributed.all() {
-    answer.add_discard("unattributed", row.value(), query)
+    answer.add_discard("unattributed", row.value(), query.window)
   }
 
   for row in state.discards.by_host.all().under(query.host) {
-    answer.add_discard("discarded", row.value(), query)
+    answer.add_discard("discarded", row.value(), query.window)
     answer.finish_row(edit connection)
   }
 }
@@ -101,8 +105,8 @@ fn send_hosts(edit connection: Connection, edit answer: Answer, state: State) {
 // The part of an answer that hasn't been sent yet.
 type Answer { lines: Text = "", rows_read: Int = 0 }
 
-fn Answer.add_discard(edit self, label: Str, discard: Discard, query: Query) {
-  if query.matches(discard.severity, discard.tally) {
+fn Answer.add_discard(edit self, label: Str, discard: Discard, window: Window) {
+  if window.matches(discard.severity, discard.tally) {
     @lines.add(protocol.discard_line(label, discard))
   }
 }
