@@ -224,6 +224,6 @@ fn Discards.forget_stalest_host(edit self) {
 
 fn stored_size(key: DiscardKey) -> Int { row_overhead + key.0.size }
 
-fn Discard.joined_with(self, earlier: Discard?) -> Discard {
+pub fn Discard.joined_with(self, earlier: Discard?) -> Discard {
   Discard { ..self, tally: @tally.plus(earlier?.tally else return self) }
 }

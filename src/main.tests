@@ -296,11 +296,12 @@ test "a flood of debug messages spares an error, and readers see what was discar
 }
 
 test "a slow reader gets one snapshot, though its runs are discarded before it reads them" {
+  request = each("history a", "search")
   with_server("--budget 32M", () => {
     flood(15, "a")
-    before = ask("history a")
+    before = ask(request)
 
-    start_of_answer = write_bytes("slow", "history a\n", 0s).bytes()
+    start_of_answer = write_bytes("slow", "{request}\n", 0s).bytes()
     expect not start_of_answer.ends_with("end\n")
     flood(11, "b")
     expect ask("history a")

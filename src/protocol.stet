@@ -9,7 +9,7 @@ import ./window { Window }
 
 pub data Query { host: Text, window: Window = Window {} }
 
-pub type Request = history(Query) | discarded(Query) | hosts | status
+pub type Request = history(Query) | discarded(Query) | search(Window) | hosts | status
 
 pub table Refusal | text: Str {
   unknown_command | "unknown command"
@@ -27,6 +27,7 @@ pub fn parse_request(line: [u8], now: Moment) -> Request fails Refusal {
   match command.utf8_lossy() {
     "history" => :history(parse_query(words[1..], now))
     "discarded" => :discarded(parse_query(words[1..], now))
+    "search" => :search(parse_window(words[1..], now))
     "hosts" if words.size == 1 => :hosts
     "status" if words.size == 1 => :status
     else => fail :unknown_command
@@ -35,15 +36,19 @@ pub fn parse_request(line: [u8], now: Moment) -> Request fails Refusal {
 
 fn parse_query(words: [[u8]], now: Moment) -> Query fails Refusal {
   host = words.first() else fail :bad_host
-  var query = Query { host: host_name(host) else fail :bad_host }
-  for word in words[1..] {
+  Query { host: host_name(host) else fail :bad_host, window: parse_window(words[1..], now) }
+}
+
+fn parse_window(words: [[u8]], now: Moment) -> Window fails Refusal {
+  var window = Window {}
+  for word in words {
     (name, given) = word.cut('=')
     value = given else fail :bad_filter
-    if not narrow(edit query.window, name, value, now) { fail :bad_filter }
+    if not narrow(edit window, name, value, now) { fail :bad_filter }
   }
 
-  if query.window.is_backward() { fail :backward_range }
-  query
+  if window.is_backward() { fail :backward_range }
+  window
 }
 
 // Returns false if `name` isn't one of a window's filters.
@@ -71,14 +76,18 @@ fn parse_time(value: [u8], now: Moment) -> Moment? {
   now - unit * (try value[..value.size - 1].parse_size_clamped())
 }
 
-pub fn run_line(run: Run) -> Text {
+pub fn run_line(run: Run) -> Text { "run {run_fields(run)}\n" }
+
+pub fn run_line_with_host(run: Run) -> Text { "run {run.message.host} {run_fields(run)}\n" }
+
+fn run_fields(run: Run) -> Text {
   message = run.message
   fields = [message.app, message.process, message.message_id, message.structured_data].map(
     field => if field.is_empty() { "-" } else { field }
   )
   origin = "{message.facility.name} {message.sender} {fields.join(" ")}"
   ending = if message.is_truncated { `\...` } else { "" }
-  "run {tally_fields(run.tally)} {message.severity.name} {origin} {message.text}{ending}\n"
+  "{tally_fields(run.tally)} {message.severity.name} {origin} {message.text}{ending}"
 }
 
 pub fn discard_line(label: Str, discard: Discard) -> Text {

@@ -4,7 +4,9 @@ import tasks
 import server/listener { Connection }
 import ./budget
 import ./discards { Discard }
+import ./pace
 import ./protocol { Query, Request }
+import ./search
 import ./state { database, Room, State }
 import ./window { Window }
 
@@ -52,6 +54,10 @@ fn send_answer(edit connection: Connection, request: Request, state: State, room
       send_runs(edit connection, edit answer, state, query)
     }
     :discarded(query) => send_discards(edit connection, edit answer, state, query)
+    :search(window) => {
+      answer.add_all_discards(state, window)
+      send_search(edit connection, edit answer, state, window)
+    }
     :hosts => send_hosts(edit connection, edit answer, state)
     :status => answer.lines.add(protocol.status_lines(state, room))
   }
@@ -83,12 +89,18 @@ fn send_runs(edit connection: Connection, edit answer: Answer, state: State, que
 }
 
 fn send_discards(edit connection: Connection, edit answer: Answer, state: State, query: Query) {
-  for row in state.discards.unattributed.all() {
-    answer.add_discard("unattributed", row.value(), query.window)
-  }
-
+  answer.add_unattributed(state, query.window)
   for row in state.discards.by_host.all().under(query.host) {
     answer.add_discard("discarded", row.value(), query.window)
+    answer.finish_row(edit connection)
+  }
+}
+
+fn send_search(edit connection: Connection, edit answer: Answer, state: State, window: Window) {
+  var found = search.find_runs(state.runs, window)
+  while found.take_earliest() is some(next) {
+    run = state.runs.rows.get(next.key) else panic("a snapshot keeps its runs")
+    answer.lines.add(protocol.run_line_with_host(run))
     answer.finish_row(edit connection)
   }
 }
@@ -111,11 +123,23 @@ fn Answer.add_discard(edit self, label: Str, discard: Discard, window: Window) {
   }
 }
 
+fn Answer.add_unattributed(edit self, state: State, window: Window) {
+  for row in state.discards.unattributed.all() { @add_discard("unattributed", row.value(), window) }
+}
+
+// Adds at most two lines for each severity, however many hosts there are.
+fn Answer.add_all_discards(edit self, state: State, window: Window) {
+  @add_unattributed(state, window)
+  for total in search.sum_discards(state.discards, window) {
+    if total is some(discard) { @lines.add(protocol.discard_line("discarded", discard)) }
+  }
+}
+
 // Sends a long answer in pieces, so that it takes little memory and doesn't hold up the senders.
 fn Answer.finish_row(edit self, edit connection: Connection) {
   @rows_read += 1
   if @rows_read < rows_per_piece and @lines.size < bytes_per_piece { return }
   connection.send(@lines)
   self = Answer {}
-  if not tasks.yield_now() { fail listener.EndReason.aborted }
+  pace.give_way()
 }

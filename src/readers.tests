@@ -1,40 +1,14 @@
 // These tests read over a simulated network, from a server whose room can be tiny.
 import random
 import time
-import server/rules
-import server/saved_state
 import server/scenarios { close, write_bytes, write_bytes_until }
 import ./asking { ask }
 import ./message { Event, Severity }
 import ./model { Host, latest, Level, Model, Sent, summary, When }
 import ./samples { event }
+import ./saved_server { plenty, with_saved }
 
 with scenarios
-
-fn with_saved(batches: [List<Event>], room: Room, scenario: fn()) {
-  scenarios.run(() => serve_saved(batches, room), scene: scenario)
-}
-
-fn serve_saved(batches: [List<Event>], room: Room) -> u8 {
-  with saved_state.Store = database.open_in("data") {
-    database.upkeep().run(() => {
-      for batch in batches {
-        database.change(rules.no_caller(), (state, _) => state.record(state.received, batch, room))
-      }
-
-      _ = listener.serve(
-        "127.0.0.1",
-        scenarios.port,
-        options,
-        _ => {},
-        connection => handle_connection(edit connection, room),
-        send_goodbye,
-      )
-    })
-  }
-
-  0
-}
 
 test "a tally that has lost its host is shown to every reader that it may concern" {
   batches: List<List<Event>> = [
@@ -53,17 +27,16 @@ test "a tally that has lost its host is shown to every reader that it may concer
     expect ask("discarded c severity=info") == [error, info]
     expect ask("history nobody since=1970-01-01T00:00:31Z") == [debug]
     expect ask("history b until=1970-01-01T00:00:09Z").is_empty()
+    expect ask("search") == [debug, error, info]
     expect ask("hosts") == ["host c"]
   })
 }
 
 // ## Answers that are sent in several pieces
 
-const plenty = Room { runs: 1 << 30, discards: 1 << 30 }
-
 fn stamp(second: Int) -> Text { time.format(Moment.from_seconds(second)) }
 
-test "a long history is whole and in order, however many rows or bytes it has" {
+test "a long history or search is whole and in order, however many rows or bytes it has" {
   (count, padding) = each(
     (rows_per_piece - 1, 0),
     (rows_per_piece, 0),
@@ -83,6 +56,7 @@ test "a long history is whole and in order, however many rows or bytes it has" {
     expect ask("history a") == lines
     expect ask("history a severity=error") == lines.filter(line => line.contains("error"))
     expect ask("history a until={stamp(0)}") == lines[..1]
+    expect ask("search") == lines.map(line => line.replace("run ", "run a "))
   })
 }
 

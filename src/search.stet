@@ -1,0 +1,50 @@
+// Finds the runs and the discards of all hosts.
+//
+// The runs have no index by time alone, since that would slow the saving of every message. So a
+// search reads them all, and puts just the matching ones in order.
+import ./discards { Discard, Discards }
+import ./message { Severity }
+import ./pace
+import ./runs { RunKey, Runs }
+import ./window { Window }
+
+// A run that matched. Its text stays in the snapshot until it's sent.
+pub data Match { last: Moment, key: RunKey }
+
+fn is_earlier(a: Match, b: Match) -> Bool { (a.last, a.key.1) < (b.last, b.key.1) }
+
+// A heap sorts a little at a time, where one long sort would hold up the other tasks.
+pub type Found { matches: Heap<Match> = Heap() }
+
+pub fn find_runs(runs: Runs, window: Window) -> Found {
+  var found = Found {}
+  for row in runs.rows.all() {
+    run = row.value()
+    if window.matches(run.message.severity, run.tally) {
+      found.matches.push(Match { last: run.tally.last, key: row.key() }, is_earlier)
+    }
+
+    pace.give_way()
+  }
+
+  found
+}
+
+// The runs come out by last time, and then in the order that they began.
+pub fn Found.take_earliest(edit self) -> Match? { @matches.pop(is_earlier) }
+
+// Adds up the hosts' matching tallies for each severity. The result is indexed by rank.
+pub fn sum_discards(discards: Discards, window: Window) -> List<Discard?> {
+  var totals = List<Discard?>.filled(Severity.all.size, none)
+  for row in discards.by_host.all() {
+    discard = row.value()
+    if window.matches(discard.severity, discard.tally) {
+      rank = discard.severity.rank
+      totals[rank] = discard.joined_with(totals[rank])
+    }
+
+    pace.give_way()
+  }
+
+  totals
+}

@@ -1,0 +1,81 @@
+// These tests search over a simulated network.
+import zone { Zone }
+import server/scenarios { move_clock }
+import ./asking { ask }
+import ./budget
+import ./message { Event }
+import ./normalize { Arrival }
+import ./samples { event, moment }
+import ./saved_server { plenty, with_saved }
+import ./state { Room }
+
+with scenarios
+
+fn today() -> Moment { moment("2027-01-06T12:00:00Z") }
+
+fn sent_by(sender: Str, frame: [u8]) -> Event {
+  normalize.event_of(frame, Arrival { sender, time: today() }, Zone.new_utc())
+    else panic("the frame is empty")
+}
+
+const a = "run db1 2027-01-04T23:00:00.000Z 2027-01-04T23:00:00.000Z 1 debug daemon 127.0.0.1 pg 3 - - checkpoint"
+const b = "run db1 2027-01-05T08:00:00.000Z 2027-01-05T08:00:00.000Z 1 debug daemon 127.0.0.1 pg 3 - - vacuum"
+const c = `run web1 2027-01-05T09:00:05.000Z 2027-01-05T09:00:05.000Z 1 info daemon 127.0.1.1 - - - [auth user="Bob"] saved C:\\tmp`
+const d = "run web2 2027-01-05T09:00:10.000Z 2027-01-05T09:00:10.000Z 1 warning auth 127.0.1.2 sshd 7 - - Failed password for root"
+const e = "run web1 2027-01-05T09:00:10.000Z 2027-01-05T09:00:10.000Z 1 warning auth 127.0.1.1 sshd 9 - - Failed password for bob"
+const f = "run rtr1 2027-01-05T09:00:00.000Z 2027-01-05T09:00:20.000Z 2 error local7 127.0.0.1 %LINK-3-UPDOWN - - - Gi0/1 down"
+
+// Saves the runs `a` to `f`, and then `more`, in the smallest budget.
+fn with_office(more: List<Event> = [], scenario: fn()) {
+  office: List<Event> = [
+    sent_by("127.0.0.1", "<187>7: rtr1: Jan  5 09:00:00.000: %LINK-3-UPDOWN: Gi0/1 down"),
+    sent_by("127.0.0.1", "<187>8: rtr1: Jan  5 09:00:20.000: %LINK-3-UPDOWN: Gi0/1 down"),
+    sent_by("127.0.1.2", "<36>Jan  5 09:00:10 web2 sshd[7]: Failed password for root"),
+    sent_by("127.0.1.1", "<36>Jan  5 09:00:10 web1 sshd[9]: Failed password for bob"),
+    sent_by("127.0.1.1", `<30>1 2027-01-05T09:00:05Z web1 - - - [auth user="Bob"] saved C:\tmp`),
+    sent_by("127.0.0.1", "<31>Jan  4 23:00:00 db1 pg[3]: checkpoint"),
+    sent_by("127.0.0.1", "<31>Jan  5 08:00:00 db1 pg[3]: vacuum"),
+  ]
+
+  with_saved([office, more], budget.room_in(32 << 20), () => {
+    move_clock(today() - Clock.now())
+    scenario()
+  })
+}
+
+test "a search has every host's runs, by last time and then in the order that they began" {
+  with_office(() => {
+    expect ask("search") == [a, b, c, d, e, f]
+    expect ask("search since=2027-01-05T09:00:06Z until=2027-01-05T09:00:09Z") == [f]
+    expect ask("search severity=warning since=3d") == [d, e, f]
+    expect ask("search since=1h").is_empty() and ask("history rtr1 since=1h").is_empty()
+  })
+}
+
+// Returns each run's text, which has to be one word.
+fn texts(filters: Str) -> List<Text> {
+  ask("search {filters}").map(line => "{line.cut_last(' ').1 else line}")
+}
+
+test "neither a run's host nor its severity breaks a tie" {
+  events = [event("b", :error, "1"), event("c", :debug, "2"), event("a", :info, "3")]
+  with_saved([events], plenty, () => { expect texts("") == ["1", "2", "3"] })
+}
+
+test "a search sums just the tallies that match, of every host and day" {
+  events = [
+    event("a", :error, "x", 30),
+    event("a", :debug, "x", 10),
+    event("a", :debug, "y", 86_400),
+    event("b", :debug, "x", 20),
+  ]
+
+  with_saved([events], Room { ..plenty, runs: 0 }, () => {
+    error = "discarded 1970-01-01T00:00:30.000Z 1970-01-01T00:00:30.000Z 1 error"
+    expect ask("search")
+      == ["discarded 1970-01-01T00:00:10.000Z 1970-01-02T00:00:00.000Z 3 debug", error]
+    expect ask("search since=1970-01-01T00:00:11Z until=1970-01-01T01:00:00Z")
+      == ["discarded 1970-01-01T00:00:20.000Z 1970-01-01T00:00:20.000Z 1 debug", error]
+    expect ask("search severity=info") == [error]
+  })
+}
