@@ -97,6 +97,11 @@ pub spec fn Message.is_printable(self) -> Bool {
   every field in @texts() { is_printable(field) }
 }
 
+// A field as an answer has it.
+pub fn shown(field: Str) -> Str {
+  if field.is_empty() { "-" } else { field }
+}
+
 pub data Event { message: Message, time: Moment }
 
 const max_host_size = 255  // from RFC 5424

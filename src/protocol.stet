@@ -1,7 +1,10 @@
 // What readers may ask, and the lines that answer them. README.md describes both.
+import addr
 import time
 import ./discards { Discard }
-import ./message { host_name, Severity }
+import ./filters { Filters }
+import ./message { address_text, Facility, host_name, Severity, shown }
+import ./pattern { Pattern }
 import ./runs { Run }
 import ./state { Room, State }
 import ./tally { Tally }
@@ -9,46 +12,112 @@ import ./window { Window }
 
 pub data Query { host: Text, window: Window = Window {} }
 
-pub type Request = history(Query) | discarded(Query) | search(Window) | hosts | status
+pub type Request = history(Query) | discarded(Query) | search(Filters) | hosts | status
 
-pub table Refusal | text: Str {
-  unknown_command | "unknown command"
-  bad_host        | "expected a host's name or address"
-  bad_filter      | "the filters are since=TIME, until=TIME and severity=NAME"
-  bad_time        | "a time looks like 2027-01-06T12:00:00Z"
-  bad_severity    | "the severities are emergency, alert, critical, error, warning, notice, info and debug"
-  backward_range  | "since is later than until"
+pub table Refusal   | text: Str {
+  unknown_command   | "unknown command"
+  bad_host          | "expected a host's name or address"
+  bad_filter        | "the filters are since=TIME, until=TIME and severity=NAME"
+  bad_time          | "a time looks like 2027-01-06T12:00:00Z"
+  bad_severity      | "the severities are emergency, alert, critical, error, warning, notice, info and debug"
+  backward_range    | "since is later than until"
+  bad_search_filter | "a filter is NAME=VALUE, for since, until, severity, host, app, sender or facility"
+  bad_value         | "a value can't be empty, and has to be UTF-8"
+  unclosed_quote    | "a quote isn't closed"
+  text_after_quote  | "expected a space after the closing quote"
+  bad_sender        | "a sender looks like 10.0.0.1 or 10.0.0.0/8"
+  bad_facility      | "a facility is a name such as kern, auth or local0"
 }
 
 // An age counts back from `now`.
 pub fn parse_request(line: [u8], now: Moment) -> Request fails Refusal {
-  words = line.words().list()
-  command = words.first() else fail :unknown_command
+  (command, rest) = cut_word(line.trim_start())
   match command.utf8_lossy() {
-    "history" => :history(parse_query(words[1..], now))
-    "discarded" => :discarded(parse_query(words[1..], now))
-    "search" => :search(parse_window(words[1..], now))
-    "hosts" if words.size == 1 => :hosts
-    "status" if words.size == 1 => :status
+    "history" => :history(parse_query(rest.words().list(), now))
+    "discarded" => :discarded(parse_query(rest.words().list(), now))
+    "search" => :search(parse_filters(rest, now))
+    "hosts" if rest.is_empty() => :hosts
+    "status" if rest.is_empty() => :status
     else => fail :unknown_command
   }
 }
 
 fn parse_query(words: [[u8]], now: Moment) -> Query fails Refusal {
   host = words.first() else fail :bad_host
-  Query { host: host_name(host) else fail :bad_host, window: parse_window(words[1..], now) }
-}
-
-fn parse_window(words: [[u8]], now: Moment) -> Window fails Refusal {
-  var window = Window {}
-  for word in words {
+  var query = Query { host: host_name(host) else fail :bad_host }
+  for word in words[1..] {
     (name, given) = word.cut('=')
     value = given else fail :bad_filter
-    if not narrow(edit window, name, value, now) { fail :bad_filter }
+    if not narrow(edit query.window, name, value, now) { fail :bad_filter }
   }
 
-  if window.is_backward() { fail :backward_range }
-  window
+  if query.window.is_backward() { fail :backward_range }
+  query
+}
+
+fn parse_filters(bytes: [u8], now: Moment) -> Filters fails Refusal {
+  var filters = Filters {}, rest = bytes
+  while not rest.is_empty() {
+    (name, after_name) = rest.cut('=')
+    (value, after_value) = cut_value(after_name else fail :bad_search_filter)
+    match name.utf8_lossy() {
+      "host" => filters.hosts.push(parse_host_pattern(value))
+      "app" => filters.apps.push(Pattern(value))
+      "sender" => filters.senders.push(parse_network(value) else fail :bad_sender)
+      "facility" => filters.facilities.push(Facility.from_name(value) else fail :bad_facility)
+      else => if not narrow(edit filters.window, name, value, now) { fail :bad_search_filter }
+    }
+
+    rest = after_value
+  }
+
+  if filters.window.is_backward() { fail :backward_range }
+  filters
+}
+
+// Returns the first word, and what follows the spaces after it.
+fn cut_word(bytes: [u8]) -> ([u8], [u8]) {
+  end = bytes.find_where(byte => byte.is_space()) else bytes.size
+  (bytes[..end], bytes[end..].trim_start())
+}
+
+// The same for a filter's value, which may be in quotes.
+fn cut_value(bytes: [u8]) -> (Text, [u8]) fails Refusal {
+  (value, rest) = if bytes.strip_prefix(`"`) is some(inside) {
+    cut_quoted(inside)
+  } else {
+    (word, after_word) = cut_word(bytes)
+    (copy word, after_word)
+  }
+
+  if value.is_empty() { fail :bad_value }
+  (value.into_text() else fail :bad_value, rest)
+}
+
+// `inside` is what follows the opening quote.
+fn cut_quoted(inside: [u8]) -> (List<u8>, [u8]) fails Refusal {
+  var value = List<u8>(), rest = inside
+  loop {
+    (part, after_quote) = rest.cut('"')
+    value.extend(part)
+    rest = after_quote else fail :unclosed_quote
+    rest = rest.strip_prefix(`"`) else break
+    value.push('"')
+  }
+
+  (attached, after_value) = cut_word(rest)
+  if not attached.is_empty() { fail :text_after_quote }
+  (value, after_value)
+}
+
+fn parse_host_pattern(value: Str) -> Pattern {
+  if addr.parse(value) is some(address) { Pattern(address_text(address)) } else { Pattern(value) }
+}
+
+// One address is the same sender in IPv6 form, but an IPv6 network holds no IPv4 sender.
+fn parse_network(value: Str) -> addr.Net? {
+  address = addr.parse(value) else return addr.parse_net_masked(value)
+  addr.parse_net(address_text(address))
 }
 
 // Returns false if `name` isn't one of a window's filters.
@@ -83,7 +152,7 @@ pub fn run_line_with_host(run: Run) -> Text { "run {run.message.host} {run_field
 fn run_fields(run: Run) -> Text {
   message = run.message
   fields = [message.app, message.process, message.message_id, message.structured_data].map(
-    field => if field.is_empty() { "-" } else { field }
+    field => shown(field)
   )
   origin = "{message.facility.name} {message.sender} {fields.join(" ")}"
   ending = if message.is_truncated { `\...` } else { "" }

@@ -44,6 +44,44 @@ test "an age is a whole number and one unit" {
 
 expect parse("history a since=1h until=2h") fails :backward_range
 
+test "spaces and tabs may come before, between and after the words" {
+  space = each(" ", "\t", "\r", "\u{c}", "  ")
+  for words in ["hosts", "history a since=1h", "search", `search app="a" host=b since=1h`] {
+    expect parse(" {words} ".replace(" ", space)) == parse(words)
+  }
+}
+
+fn apps(texts: [Str]) -> Request { :search(Filters { apps: texts.map(text => Pattern(text)) }) }
+
+expect parse(`search app="a  b" app="""" app="x=""y"""`) == apps(["a  b", `"`, `x="y"`])
+expect parse(`search app=x="y" app=a""b app=5"`) == apps([`x="y"`, `a""b`, `5"`])
+expect parse(`search app="a\" app=b\ app=c`) == apps([`a\`, `b\`, "c"])
+expect parse(`search since="1h" severity="error"`) == parse("search since=1h severity=error")
+
+test "any text comes through quotes unchanged" (text: Text) {
+  quoted = `"` + "x{text}".replace(`"`, `""`) + `"`
+  expect parse("search app={quoted} app=y") == apps(["x{text}", "y"])
+}
+
+expect parse("search web1") fails :bad_search_filter
+expect parse("search web1 app=a") fails :bad_search_filter
+expect parse("search =a") fails :bad_search_filter
+expect parse("search app= host=a") fails :bad_value
+expect parse(`search app=""`) fails :bad_value
+expect parse(concat(["search app=", [0xe9]])) fails :bad_value
+expect parse(`search app="a b`) fails :unclosed_quote
+expect parse(`search app="a""`) fails :unclosed_quote
+expect parse(`search app="a"host=b`) fails :text_after_quote
+expect parse("search facility=nope") fails :bad_facility
+expect parse("search since=1h until=2h") fails :backward_range
+expect parse("history a app=b") fails :bad_filter
+
+test "a sender is an address, or a network whose prefix fits it" {
+  sender =
+    each("web1", "10.0.0", "10.*", "10.0.0.1/", "10.0.0.1/33", "10.0.0.1/-1", "::1/129", "/8")
+  expect parse("search sender={sender}") fails :bad_sender
+}
+
 fn line_for(frame: [u8]) -> Text {
   arrival = Arrival { sender: "10.0.0.9", time: Moment.epoch() }
   event = normalize.event_of(frame, arrival, Zone.new_utc()) else panic("the frame is empty")

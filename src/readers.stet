@@ -4,6 +4,7 @@ import tasks
 import server/listener { Connection }
 import ./budget
 import ./discards { Discard }
+import ./filters { Filters }
 import ./pace
 import ./protocol { Query, Request }
 import ./search
@@ -54,9 +55,9 @@ fn send_answer(edit connection: Connection, request: Request, state: State, room
       send_runs(edit connection, edit answer, state, query)
     }
     :discarded(query) => send_discards(edit connection, edit answer, state, query)
-    :search(window) => {
-      answer.add_all_discards(state, window)
-      send_search(edit connection, edit answer, state, window)
+    :search(filters) => {
+      answer.add_all_discards(state, filters)
+      send_search(edit connection, edit answer, state, filters)
     }
     :hosts => send_hosts(edit connection, edit answer, state)
     :status => answer.lines.add(protocol.status_lines(state, room))
@@ -96,8 +97,8 @@ fn send_discards(edit connection: Connection, edit answer: Answer, state: State,
   }
 }
 
-fn send_search(edit connection: Connection, edit answer: Answer, state: State, window: Window) {
-  var found = search.find_runs(state.runs, window)
+fn send_search(edit connection: Connection, edit answer: Answer, state: State, filters: Filters) {
+  var found = search.find_runs(state.runs, filters)
   while found.take_earliest() is some(next) {
     run = state.runs.rows.get(next.key) else panic("a snapshot keeps its runs")
     answer.lines.add(protocol.run_line_with_host(run))
@@ -128,9 +129,9 @@ fn Answer.add_unattributed(edit self, state: State, window: Window) {
 }
 
 // Adds at most two lines for each severity, however many hosts there are.
-fn Answer.add_all_discards(edit self, state: State, window: Window) {
-  @add_unattributed(state, window)
-  for total in search.sum_discards(state.discards, window) {
+fn Answer.add_all_discards(edit self, state: State, filters: Filters) {
+  @add_unattributed(state, filters.window)
+  for total in search.sum_discards(state.discards, filters) {
     if total is some(discard) { @lines.add(protocol.discard_line("discarded", discard)) }
   }
 }

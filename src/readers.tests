@@ -28,6 +28,7 @@ test "a tally that has lost its host is shown to every reader that it may concer
     expect ask("history nobody since=1970-01-01T00:00:31Z") == [debug]
     expect ask("history b until=1970-01-01T00:00:09Z").is_empty()
     expect ask("search") == [debug, error, info]
+    expect ask("search host=nobody app=nope") == [debug, error]
     expect ask("hosts") == ["host c"]
   })
 }
@@ -158,11 +159,11 @@ fn compare_answers(batches: [List<Sent>], room: Room, filters: [Filter]) {
   })
 }
 
-type Filters = List<Filter> where it.size <= 4
+type FewFilters = List<Filter> where it.size <= 4
 
 const no_filter = Filter { since: none, until: none, level: none }
 
-test "the answers agree with a plain model" (seed: u64, filters: Filters) {
+test "the answers agree with a plain model" (seed: u64, filters: FewFilters) {
   var rng = random.new(seed)
   batches = List.filled_by(4, _ => List.filled_by(rng.below(20), _ => model.draw(edit rng)))
   room = Room { runs: rng.below(8_000), discards: rng.below(1_500) }

@@ -3,10 +3,10 @@
 // The runs have no index by time alone, since that would slow the saving of every message. So a
 // search reads them all, and puts just the matching ones in order.
 import ./discards { Discard, Discards }
+import ./filters { Filters }
 import ./message { Severity }
 import ./pace
 import ./runs { RunKey, Runs }
-import ./window { Window }
 
 // A run that matched. Its text stays in the snapshot until it's sent.
 pub data Match { last: Moment, key: RunKey }
@@ -16,11 +16,11 @@ fn is_earlier(a: Match, b: Match) -> Bool { (a.last, a.key.1) < (b.last, b.key.1
 // A heap sorts a little at a time, where one long sort would hold up the other tasks.
 pub type Found { matches: Heap<Match> = Heap() }
 
-pub fn find_runs(runs: Runs, window: Window) -> Found {
+pub fn find_runs(runs: Runs, filters: Filters) -> Found {
   var found = Found {}
   for row in runs.rows.all() {
     run = row.value()
-    if window.matches(run.message.severity, run.tally) {
+    if filters.matches_run(run) {
       found.matches.push(Match { last: run.tally.last, key: row.key() }, is_earlier)
     }
 
@@ -34,11 +34,11 @@ pub fn find_runs(runs: Runs, window: Window) -> Found {
 pub fn Found.take_earliest(edit self) -> Match? { @matches.pop(is_earlier) }
 
 // Adds up the hosts' matching tallies for each severity. The result is indexed by rank.
-pub fn sum_discards(discards: Discards, window: Window) -> List<Discard?> {
+pub fn sum_discards(discards: Discards, filters: Filters) -> List<Discard?> {
   var totals = List<Discard?>.filled(Severity.all.size, none)
   for row in discards.by_host.all() {
     discard = row.value()
-    if window.matches(discard.severity, discard.tally) {
+    if filters.matches_discard(row.key().0, discard) {
       rank = discard.severity.rank
       totals[rank] = discard.joined_with(totals[rank])
     }

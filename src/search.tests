@@ -62,6 +62,32 @@ test "neither a run's host nor its severity breaks a tie" {
   with_saved([events], plenty, () => { expect texts("") == ["1", "2", "3"] })
 }
 
+test "a run has to meet each kind of filter, by any one of its values" {
+  with_office(() => {
+    expect ask("search host=WEB* host=rtr1 facility=auth facility=local7") == [d, e, f]
+    expect ask("search app=%link*down") == [f]
+    expect ask("search app=-") == [c]
+    expect ask("search app=*") == [a, b, c, d, e, f]
+    expect ask("search app=pg app=sshd host=*1") == [a, b, e]
+    expect ask("search sender=127.0.1.9/24") == [c, d, e]
+    expect ask("search host=web").is_empty() and ask("search sender=::/0").is_empty()
+  })
+}
+
+test "an address is found however it's spelled, but only in a network of its own kind" {
+  events = [sent_by("10.0.0.1", "four"), sent_by("2001:db8::1", "six")]
+  with_saved([events], plenty, () => {
+    for field in ["host", "sender"] {
+      expect texts("{field}=::FFFF:10.0.0.1") == ["four"] and texts("{field}=10.0.0.1") == ["four"]
+      expect texts("{field}=2001:DB8:0:0:0:0:0:0001") == ["six"]
+    }
+
+    expect texts("host=10.*") == ["four"] and texts("sender=9.9.9.9/0") == ["four"]
+    expect texts("sender=::/0") == ["six"] and texts("sender=2001:db8::ff/120") == ["six"]
+    expect texts("sender=::ffff:10.0.0.1/128 sender=::ffff:0:0/96 sender=10.0.0.2/31").is_empty()
+  })
+}
+
 test "a search sums just the tallies that match, of every host and day" {
   events = [
     event("a", :error, "x", 30),
@@ -77,5 +103,7 @@ test "a search sums just the tallies that match, of every host and day" {
     expect ask("search since=1970-01-01T00:00:11Z until=1970-01-01T01:00:00Z")
       == ["discarded 1970-01-01T00:00:20.000Z 1970-01-01T00:00:20.000Z 1 debug", error]
     expect ask("search severity=info") == [error]
+    expect ask("search host=B app=nope sender=::1 facility=mail")
+      == ["discarded 1970-01-01T00:00:20.000Z 1970-01-01T00:00:20.000Z 1 debug"]
   })
 }
