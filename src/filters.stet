@@ -4,7 +4,7 @@
 // one run is too much to test in one turn, and these give way between one pattern and the next.
 import addr
 import ./discards { Discard }
-import ./message { Facility, shown }
+import ./message { Facility, Message, shown }
 import ./pace
 import ./pattern { Pattern }
 import ./runs { Run }
@@ -17,6 +17,8 @@ pub data Filters {
   apps: List<Pattern> = [],
   senders: List<addr.Net> = [],
   facilities: List<Facility> = [],
+  has: List<Text> = [],    // in lowercase
+  lacks: List<Text> = [],  // in lowercase
 }
 
 pub fn Filters.matches_run(self, run: Run) -> Bool {
@@ -26,6 +28,7 @@ pub fn Filters.matches_run(self, run: Run) -> Bool {
     and is_in_any(@senders, message.sender)
     and matches_any(@hosts, message.host)
     and matches_any(@apps, shown(message.app))
+    and @matches_texts(message)
 }
 
 // What was discarded has no other fields, so it may have met any of the other filters.
@@ -48,4 +51,21 @@ fn matches_any(patterns: [Pattern], field: Str) -> Bool {
   }
 
   false
+}
+
+fn Filters.matches_texts(self, message: Message) -> Bool {
+  if @has.is_empty() and @lacks.is_empty() { return true }
+  fields = [
+    message.app,
+    message.process,
+    message.message_id,
+    message.structured_data,
+    message.text,
+  ].map(field => field.lower_ascii())
+  @has.all(text => occurs_in(fields, text)) and not @lacks.any(text => occurs_in(fields, text))
+}
+
+fn occurs_in(fields: [Text], text: Str) -> Bool {
+  pace.give_way()
+  fields.any(field => field.contains(text))
 }

@@ -21,7 +21,7 @@ pub table Refusal   | text: Str {
   bad_time          | "a time looks like 2027-01-06T12:00:00Z"
   bad_severity      | "the severities are emergency, alert, critical, error, warning, notice, info and debug"
   backward_range    | "since is later than until"
-  bad_search_filter | "a filter is NAME=VALUE, for since, until, severity, host, app, sender or facility"
+  bad_search_filter | "a filter is NAME=VALUE, for since, until, severity, host, app, sender, facility, has or lacks"
   bad_value         | "a value can't be empty, and has to be UTF-8"
   unclosed_quote    | "a quote isn't closed"
   text_after_quote  | "expected a space after the closing quote"
@@ -65,6 +65,8 @@ fn parse_filters(bytes: [u8], now: Moment) -> Filters fails Refusal {
       "app" => filters.apps.push(Pattern(value))
       "sender" => filters.senders.push(parse_network(value) else fail :bad_sender)
       "facility" => filters.facilities.push(Facility.from_name(value) else fail :bad_facility)
+      "has" => filters.has.push(value.lower_ascii())
+      "lacks" => filters.lacks.push(value.lower_ascii())
       else => if not narrow(edit filters.window, name, value, now) { fail :bad_search_filter }
     }
 

@@ -3,7 +3,7 @@ import zone { Zone }
 import server/scenarios { move_clock }
 import ./asking { ask }
 import ./budget
-import ./message { Event }
+import ./message { Event, Message }
 import ./normalize { Arrival }
 import ./samples { event, moment }
 import ./saved_server { plenty, with_saved }
@@ -88,6 +88,38 @@ test "an address is found however it's spelled, but only in a network of its own
   })
 }
 
+test "a run has to have every `has` text within a field, and no `lacks` text" {
+  with_office(() => {
+    expect ask(`search has="failed PASSWORD"`) == [d, e]
+    expect ask("search has=bob") == [c, e]
+    expect ask("search has=failed has=for lacks=root") == [e]
+    expect ask("search lacks=SSHD lacks=pg") == [c, f]
+    expect ask(`search has="user=""bob"""`) == [c] and ask(`search has=C:\\tmp`) == [c]
+    expect ask("search has=-") == [f]
+    expect ask(`search has="sshd 7"`).is_empty() and ask("search has=sshd7").is_empty()
+  })
+}
+
+test "a text is looked for in five fields, as they're printed" {
+  whole = sent_by("10.0.0.9", "<13>1 - gate App Pid Mid [Sd] É\u{1b}a*b?")
+  cut = Event { ..whole, message: Message { ..whole.message, is_truncated: true } }
+  with_saved([[cut]], plenty, () => {
+    for text in ["aPP", "pID", "mID", "[sD]", "É", `\X1B`, "a*b?"] {
+      expect ask("search has={text}").size == 1 and ask("search lacks={text}").is_empty()
+    }
+
+    for text in ["gate", "10.0", "user", "notice", "2027", "é", "\u{1b}", "a*p", `\.`, "..."] {
+      expect ask("search has={text}").is_empty() and ask("search lacks={text}").size == 1
+    }
+  })
+}
+
+test "a search for a line of HTTP isn't taken for a browser's request" {
+  with_saved([[event("a", :info, "GET / HTTP/1.1")]], plenty, () => {
+    expect texts("has=HTTP/1.1") == ["HTTP/1.1"] and texts(`has="GET / HTTP/1.1"`) == ["HTTP/1.1"]
+  })
+}
+
 test "a search sums just the tallies that match, of every host and day" {
   events = [
     event("a", :error, "x", 30),
@@ -103,7 +135,7 @@ test "a search sums just the tallies that match, of every host and day" {
     expect ask("search since=1970-01-01T00:00:11Z until=1970-01-01T01:00:00Z")
       == ["discarded 1970-01-01T00:00:20.000Z 1970-01-01T00:00:20.000Z 1 debug", error]
     expect ask("search severity=info") == [error]
-    expect ask("search host=B app=nope sender=::1 facility=mail")
+    expect ask("search host=B app=nope sender=::1 facility=mail has=nope lacks=x")
       == ["discarded 1970-01-01T00:00:20.000Z 1970-01-01T00:00:20.000Z 1 debug"]
   })
 }
