@@ -2,17 +2,17 @@
 import addr
 import time
 import ./discards { Discard }
-import ./filters { Filters }
 import ./message { address_text, Facility, host_name, Severity, shown }
 import ./pattern { Pattern }
 import ./runs { Run }
+import ./search { Limit, Search }
 import ./state { Room, State }
 import ./tally { Tally }
 import ./window { Window }
 
 pub data Query { host: Text, window: Window = Window {} }
 
-pub type Request = history(Query) | discarded(Query) | search(Filters) | hosts | status
+pub type Request = history(Query) | discarded(Query) | search(Search) | hosts | status
 
 pub table Refusal   | text: Str {
   unknown_command   | "unknown command"
@@ -21,12 +21,13 @@ pub table Refusal   | text: Str {
   bad_time          | "a time looks like 2027-01-06T12:00:00Z"
   bad_severity      | "the severities are emergency, alert, critical, error, warning, notice, info and debug"
   backward_range    | "since is later than until"
-  bad_search_filter | "a filter is NAME=VALUE, for since, until, severity, host, app, sender, facility, has or lacks"
+  bad_search_filter | "a filter is NAME=VALUE, for since, until, severity, host, app, sender, facility, has, lacks or last"
   bad_value         | "a value can't be empty, and has to be UTF-8"
   unclosed_quote    | "a quote isn't closed"
   text_after_quote  | "expected a space after the closing quote"
   bad_sender        | "a sender looks like 10.0.0.1 or 10.0.0.0/8"
   bad_facility      | "a facility is a name such as kern, auth or local0"
+  bad_last          | "last=N is for a search, once, with N from 1 to 1000000"
 }
 
 // An age counts back from `now`.
@@ -35,7 +36,7 @@ pub fn parse_request(line: [u8], now: Moment) -> Request fails Refusal {
   match command.utf8_lossy() {
     "history" => :history(parse_query(rest.words().list(), now))
     "discarded" => :discarded(parse_query(rest.words().list(), now))
-    "search" => :search(parse_filters(rest, now))
+    "search" => :search(parse_search(rest, now))
     "hosts" if rest.is_empty() => :hosts
     "status" if rest.is_empty() => :status
     else => fail :unknown_command
@@ -55,9 +56,10 @@ fn parse_query(words: [[u8]], now: Moment) -> Query fails Refusal {
   query
 }
 
-fn parse_filters(bytes: [u8], now: Moment) -> Filters fails Refusal {
-  var filters = Filters {}, rest = bytes
+fn parse_search(bytes: [u8], now: Moment) -> Search fails Refusal {
+  var wanted = Search {}, rest = bytes
   while not rest.is_empty() {
+    edit filters = wanted.filters
     (name, after_name) = rest.cut('=')
     (value, after_value) = cut_value(after_name else fail :bad_search_filter)
     match name.utf8_lossy() {
@@ -67,14 +69,16 @@ fn parse_filters(bytes: [u8], now: Moment) -> Filters fails Refusal {
       "facility" => filters.facilities.push(Facility.from_name(value) else fail :bad_facility)
       "has" => filters.has.push(value.lower_ascii())
       "lacks" => filters.lacks.push(value.lower_ascii())
+      "last" if wanted.last is not none => fail :bad_last
+      "last" => wanted.last = some(parse_limit(value) else fail :bad_last)
       else => if not narrow(edit filters.window, name, value, now) { fail :bad_search_filter }
     }
 
     rest = after_value
   }
 
-  if filters.window.is_backward() { fail :backward_range }
-  filters
+  if wanted.filters.window.is_backward() { fail :backward_range }
+  wanted
 }
 
 // Returns the first word, and what follows the spaces after it.
@@ -111,6 +115,8 @@ fn cut_quoted(inside: [u8]) -> (List<u8>, [u8]) fails Refusal {
   if not attached.is_empty() { fail :text_after_quote }
   (value, after_value)
 }
+
+fn parse_limit(value: [u8]) -> Limit? { Limit.of(try value.parse_digits(10)) }
 
 fn parse_host_pattern(value: Str) -> Pattern {
   if addr.parse(value) is some(address) { Pattern(address_text(address)) } else { Pattern(value) }

@@ -1,4 +1,5 @@
 import zone { Zone }
+import ./filters { Filters }
 import ./normalize { Arrival }
 import ./samples { moment }
 
@@ -51,7 +52,9 @@ test "spaces and tabs may come before, between and after the words" {
   }
 }
 
-fn apps(texts: [Str]) -> Request { :search(Filters { apps: texts.map(text => Pattern(text)) }) }
+fn apps(texts: [Str]) -> Request {
+  :search(Search { filters: Filters { apps: texts.map(text => Pattern(text)) } })
+}
 
 expect parse(`search app="a  b" app="""" app="x=""y"""`) == apps(["a  b", `"`, `x="y"`])
 expect parse(`search app=x="y" app=a""b app=5"`) == apps([`x="y"`, `a""b`, `5"`])
@@ -80,6 +83,13 @@ test "a sender is an address, or a network whose prefix fits it" {
   sender =
     each("web1", "10.0.0", "10.*", "10.0.0.1/", "10.0.0.1/33", "10.0.0.1/-1", "::1/129", "/8")
   expect parse("search sender={sender}") fails :bad_sender
+}
+
+expect parse("search last=1000000") == :search(Search { last: 1_000_000 })
+
+test "`last` is given once, and is from 1 to a million" {
+  last = each("0", "1000001", "-1", "+1", "1e3", "9".repeat(30), "1 last=1")
+  expect parse("search last={last}") fails :bad_last
 }
 
 fn line_for(frame: [u8]) -> Text {

@@ -7,7 +7,7 @@ import ./discards { Discard }
 import ./filters { Filters }
 import ./pace
 import ./protocol { Query, Request }
-import ./search
+import ./search { Search }
 import ./state { database, Room, State }
 import ./window { Window }
 
@@ -55,10 +55,7 @@ fn send_answer(edit connection: Connection, request: Request, state: State, room
       send_runs(edit connection, edit answer, state, query)
     }
     :discarded(query) => send_discards(edit connection, edit answer, state, query)
-    :search(filters) => {
-      answer.add_all_discards(state, filters)
-      send_search(edit connection, edit answer, state, filters)
-    }
+    :search(wanted) => send_search(edit connection, edit answer, state, wanted)
     :hosts => send_hosts(edit connection, edit answer, state)
     :status => answer.lines.add(protocol.status_lines(state, room))
   }
@@ -97,8 +94,13 @@ fn send_discards(edit connection: Connection, edit answer: Answer, state: State,
   }
 }
 
-fn send_search(edit connection: Connection, edit answer: Answer, state: State, filters: Filters) {
-  var found = search.find_runs(state.runs, filters)
+fn send_search(edit connection: Connection, edit answer: Answer, state: State, wanted: Search) {
+  answer.add_all_discards(state, wanted.filters)
+  var found = wanted.find_runs(state.runs)
+  if found.omitted_runs > 0 {
+    answer.lines.add("omitted {found.omitted_runs} {found.omitted_messages}\n")
+  }
+
   while found.take_earliest() is some(next) {
     run = state.runs.rows.get(next.key) else panic("a snapshot keeps its runs")
     answer.lines.add(protocol.run_line_with_host(run))

@@ -8,26 +8,43 @@ import ./message { Severity }
 import ./pace
 import ./runs { RunKey, Runs }
 
+pub type Limit = Int where 1 <= it <= 1_000_000
+
+// With a limit in `last`, only that many of the latest runs are wanted.
+pub data Search { filters: Filters = Filters {}, last: Limit? = none }
+
 // A run that matched. Its text stays in the snapshot until it's sent.
-pub data Match { last: Moment, key: RunKey }
+pub data Match { last: Moment, key: RunKey, count: Int }
 
 fn is_earlier(a: Match, b: Match) -> Bool { (a.last, a.key.1) < (b.last, b.key.1) }
 
-// A heap sorts a little at a time, where one long sort would hold up the other tasks.
-pub type Found { matches: Heap<Match> = Heap() }
+pub type Found {
+  matches: Heap<Match> = Heap(),  // One long sort would hold up the other tasks.
+  pub readonly omitted_runs: Int = 0,
+  pub readonly omitted_messages: Int = 0,
+}
 
-pub fn find_runs(runs: Runs, filters: Filters) -> Found {
+pub fn Search.find_runs(self, runs: Runs) -> Found {
   var found = Found {}
   for row in runs.rows.all() {
     run = row.value()
-    if filters.matches_run(run) {
-      found.matches.push(Match { last: run.tally.last, key: row.key() }, is_earlier)
+    if @filters.matches_run(run) {
+      found.add(Match { last: run.tally.last, key: row.key(), count: run.tally.count }, @last)
     }
 
     pace.give_way()
   }
 
   found
+}
+
+fn Found.add(edit self, next: Match, limit: Limit?) {
+  @matches.push(next, is_earlier)
+  if limit is some(most) and @matches.size > most {
+    omitted = @take_earliest() else panic("a match was just added")
+    @omitted_runs += 1
+    @omitted_messages += omitted.count
+  }
 }
 
 // The runs come out by last time, and then in the order that they began.

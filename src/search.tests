@@ -120,6 +120,19 @@ test "a search for a line of HTTP isn't taken for a browser's request" {
   })
 }
 
+test "`last` keeps the latest of the matching runs, and counts the others" {
+  with_office(() => {
+    expect ask("search last=2") == ["omitted 4 4", e, f]
+    expect ask("search host=db1 last=2") == [a, b]
+    expect ask("search severity=warning last=1") == ["omitted 2 2", f]
+  })
+}
+
+test "an omitted run counts with all of its messages" {
+  events = [event("a", :error, "x"), event("a", :error, "x"), event("a", :debug, "y")]
+  with_saved([events], plenty, () => { expect ask("search last=1")[0] == "omitted 1 2" })
+}
+
 test "a search sums just the tallies that match, of every host and day" {
   events = [
     event("a", :error, "x", 30),
