@@ -295,6 +295,21 @@ test "a flood of debug messages spares an error, and readers see what was discar
   })
 }
 
+test "a search and a count cover every host, before and after a restart" {
+  with_server("--budget 32M", () => {
+    send("udp", "<11>1 2027-01-02T00:00:00Z gate - - - - fire")
+    flood(15, "chatty")
+    discarded = "discarded 2027-01-01T00:00:00.100Z 2027-01-01T00:00:00.102Z 3 debug"
+    fire = "run gate 2027-01-02T00:00:00.000Z 2027-01-02T00:00:00.000Z 1 error user 127.0.0.1 - - - - fire"
+    for _ in 0..2 {
+      expect ask("search last=1") == [discarded, "omitted 97 97", fire]
+      expect ask("count host") == [discarded, "count chatty 97 97 3", "count gate 1 1 0"]
+      send_sigterm()
+      start([])
+    }
+  })
+}
+
 test "a slow reader gets one snapshot, though its runs are discarded before it reads them" {
   request = each("history a", "search")
   with_server("--budget 32M", () => {

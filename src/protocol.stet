@@ -1,7 +1,9 @@
 // What readers may ask, and the lines that answer them. README.md describes both.
 import addr
 import time
+import ./counts { Field, Totals }
 import ./discards { Discard }
+import ./filters { Filters }
 import ./message { address_text, Facility, host_name, Severity, shown }
 import ./pattern { Pattern }
 import ./runs { Run }
@@ -12,7 +14,13 @@ import ./window { Window }
 
 pub data Query { host: Text, window: Window = Window {} }
 
-pub type Request = history(Query) | discarded(Query) | search(Search) | hosts | status
+pub type Request =
+  | history(Query)
+  | discarded(Query)
+  | search(Search)
+  | count(Field, Filters)
+  | hosts
+  | status
 
 pub table Refusal   | text: Str {
   unknown_command   | "unknown command"
@@ -28,6 +36,7 @@ pub table Refusal   | text: Str {
   bad_sender        | "a sender looks like 10.0.0.1 or 10.0.0.0/8"
   bad_facility      | "a facility is a name such as kern, auth or local0"
   bad_last          | "last=N is for a search, once, with N from 1 to 1000000"
+  bad_field         | "expected host, app or sender after count"
 }
 
 // An age counts back from `now`.
@@ -37,6 +46,7 @@ pub fn parse_request(line: [u8], now: Moment) -> Request fails Refusal {
     "history" => :history(parse_query(rest.words().list(), now))
     "discarded" => :discarded(parse_query(rest.words().list(), now))
     "search" => :search(parse_search(rest, now))
+    "count" => parse_count(rest, now)
     "hosts" if rest.is_empty() => :hosts
     "status" if rest.is_empty() => :status
     else => fail :unknown_command
@@ -79,6 +89,14 @@ fn parse_search(bytes: [u8], now: Moment) -> Search fails Refusal {
 
   if wanted.filters.window.is_backward() { fail :backward_range }
   wanted
+}
+
+fn parse_count(bytes: [u8], now: Moment) -> Request fails Refusal {
+  (name, rest) = cut_word(bytes)
+  field = Field.from_name(name.utf8_lossy()) else fail :bad_field
+  Search { filters, last } = parse_search(rest, now)
+  if last is not none { fail :bad_last }
+  :count(field, filters)
 }
 
 // Returns the first word, and what follows the spaces after it.
@@ -169,6 +187,11 @@ fn run_fields(run: Run) -> Text {
 
 pub fn discard_line(label: Str, discard: Discard) -> Text {
   "{label} {tally_fields(discard.tally)} {discard.severity.name}\n"
+}
+
+pub fn count_line(field: Field, value: Str, totals: Totals) -> Text {
+  discarded = if field is :host { "{totals.discarded}" } else { "-" }
+  "count {value} {totals.runs} {totals.messages} {discarded}\n"
 }
 
 pub fn status_lines(state: State, room: Room) -> Text {

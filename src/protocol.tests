@@ -1,5 +1,4 @@
 import zone { Zone }
-import ./filters { Filters }
 import ./normalize { Arrival }
 import ./samples { moment }
 

@@ -3,6 +3,7 @@ import net
 import tasks
 import server/listener { Connection }
 import ./budget
+import ./counts { Field }
 import ./discards { Discard }
 import ./filters { Filters }
 import ./pace
@@ -56,6 +57,7 @@ fn send_answer(edit connection: Connection, request: Request, state: State, room
     }
     :discarded(query) => send_discards(edit connection, edit answer, state, query)
     :search(wanted) => send_search(edit connection, edit answer, state, wanted)
+    :count(field, filters) => send_counts(edit connection, edit answer, state, field, filters)
     :hosts => send_hosts(edit connection, edit answer, state)
     :status => answer.lines.add(protocol.status_lines(state, room))
   }
@@ -104,6 +106,21 @@ fn send_search(edit connection: Connection, edit answer: Answer, state: State, w
   while found.take_earliest() is some(next) {
     run = state.runs.rows.get(next.key) else panic("a snapshot keeps its runs")
     answer.lines.add(protocol.run_line_with_host(run))
+    answer.finish_row(edit connection)
+  }
+}
+
+fn send_counts(
+  edit connection: Connection,
+  edit answer: Answer,
+  state: State,
+  field: Field,
+  filters: Filters,
+) {
+  answer.add_all_discards(state, filters)
+  var ranking = counts.count(state, field, filters).ranked()
+  while ranking.take_highest() is some((value, totals)) {
+    answer.lines.add(protocol.count_line(field, value, totals))
     answer.finish_row(edit connection)
   }
 }

@@ -29,6 +29,8 @@ test "a tally that has lost its host is shown to every reader that it may concer
     expect ask("history b until=1970-01-01T00:00:09Z").is_empty()
     expect ask("search") == [debug, error, info]
     expect ask("search host=nobody app=nope") == [debug, error]
+    expect ask("count host") == [debug, error, info, "count c 0 0 1"]
+    expect ask("count app") == [debug, error, info]
     expect ask("hosts") == ["host c"]
   })
 }

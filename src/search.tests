@@ -1,6 +1,6 @@
-// These tests search over a simulated network.
+// These tests search and count over a simulated network.
 import zone { Zone }
-import server/scenarios { move_clock }
+import server/scenarios { move_clock, write_bytes }
 import ./asking { ask }
 import ./budget
 import ./message { Event, Message }
@@ -150,5 +150,78 @@ test "a search sums just the tallies that match, of every host and day" {
     expect ask("search severity=info") == [error]
     expect ask("search host=B app=nope sender=::1 facility=mail has=nope lacks=x")
       == ["discarded 1970-01-01T00:00:20.000Z 1970-01-01T00:00:20.000Z 1 debug"]
+  })
+}
+
+test "a count has a line for each value, the largest first and then in byte order" {
+  with_office(() => {
+    expect ask("count host")
+      == ["count db1 2 2 0", "count rtr1 1 2 0", "count web1 2 2 0", "count web2 1 1 0"]
+    expect ask("count app severity=info")
+      == ["count %LINK-3-UPDOWN 1 2 -", "count sshd 2 2 -", "count - 1 1 -"]
+    expect ask("count sender host=web*") == ["count 127.0.1.1 2 2 -", "count 127.0.1.2 1 1 -"]
+  })
+}
+
+test "apps are counted as they're printed, so case tells them apart" {
+  events =
+    ["cron: x", "é: x", "CRON: x", "%a: x", "no app", "-: x"].map(text => sent_by("::1", text))
+  with_saved([events], plenty, () => {
+    ties = ["%a", "CRON", "cron", "é"].map(app => "count {app} 1 1 -")
+    expect ask("count app") == ["count - 2 2 -"] + ties
+    expect ask("count app app=Cron") == ties[1..3]
+  })
+}
+
+test "searches and counts show what a flood has discarded" {
+  bulk = List.filled_by(100, i => {
+    text = "{(i + 1).zero_pad(3)}{"x".repeat(59_997)}"
+    sent_by("127.0.0.1", "<14>1 2027-01-05T10:00:00Z bulk - - - - {text}")
+  })
+
+  with_office(bulk, () => {
+    discarded: List<Text> = [
+      "discarded 2027-01-04T23:00:00.000Z 2027-01-05T08:00:00.000Z 2 debug",
+      "discarded 2027-01-05T09:00:05.000Z 2027-01-05T10:00:00.000Z 4 info",
+    ]
+
+    expect ask("search has=failed") == discarded + [d, e]
+    expect ask("search host=db1 app=nope since=2027-01-05T00:00:00Z")
+      == ["discarded 2027-01-05T08:00:00.000Z 2027-01-05T08:00:00.000Z 1 debug"]
+    expect ask("search severity=warning last=1") == ["omitted 2 2", f]
+    expect ask("count host")
+      == discarded + [
+        "count bulk 97 97 3",
+        "count db1 0 0 2",
+        "count rtr1 1 2 0",
+        "count web1 1 1 1",
+        "count web2 1 1 0",
+      ]
+  })
+}
+
+test "a bad request gets one error line, and the connection stays open" {
+  with_office(() => {
+    for request in [
+      "search has=",
+      `search has="a b`,
+      `search has="a"b`,
+      "search last=0",
+      "search last=1 last=2",
+      "search sender=127.0.0.1/33",
+      "search facility=nope",
+      "search since=1h until=2h",
+      "search web1",
+      "count",
+      "count text",
+      "count host last=1",
+      "history web1 has=bob",
+    ] {
+      reply = write_bytes("reader", "{request}\n", 1s)
+      lines = reply.bytes().utf8_lossy()
+      expect lines.starts_with("error ") and lines.lines().size == 1 and not reply.is_closed()
+    }
+
+    expect ask("search app=-") == [c]
   })
 }
