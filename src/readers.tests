@@ -4,7 +4,7 @@ import time
 import server/scenarios { close, write_bytes, write_bytes_until }
 import ./asking { ask }
 import ./message { Event, Severity }
-import ./model { Host, latest, Level, Model, Sent, summary, When }
+import ./model { Body, Host, latest, Level, Model, ModelDiscard, ModelRun, Sent, summary, When }
 import ./samples { event }
 import ./saved_server { plenty, with_saved }
 
@@ -110,15 +110,18 @@ fn Filter.shows(self, level: Level, times: [Moment]) -> Bool {
     and times.any(at => @until is not some(until) or at <= until.moment())
 }
 
-fn discard_lines(plain: Model, host: Host, filter: Filter) -> List<Text> {
-  totals = Level.all.reversed()
+fn unattributed_lines(plain: Model, filter: Filter) -> List<Text> {
+  Level.all.reversed()
     .filter(level => filter.shows(level, plain.unattributed_times(level)))
     .map(level => "unattributed {summary(level, plain.unattributed_times(level))}")
+}
+
+fn discard_lines(plain: Model, host: Host, filter: Filter) -> List<Text> {
   tallies = plain.discards
     .filter(it => it.host == host and filter.shows(it.level, it.times))
     .sorted_by(it => (it.date, -Int(it.level)))
     .map(it => "discarded {summary(it.level, it.times)}")
-  totals + tallies
+  unattributed_lines(plain, filter) + tallies
 }
 
 fn run_lines(plain: Model, host: Host, filter: Filter) -> List<Text> {
@@ -165,9 +168,155 @@ type FewFilters = List<Filter> where it.size <= 4
 
 const no_filter = Filter { since: none, until: none, level: none }
 
-test "the answers agree with a plain model" (seed: u64, filters: FewFilters) {
+fn draw_history(seed: u64) -> (List<List<Sent>>, Room) {
   var rng = random.new(seed)
   batches = List.filled_by(4, _ => List.filled_by(rng.below(20), _ => model.draw(edit rng)))
-  room = Room { runs: rng.below(8_000), discards: rng.below(1_500) }
+  (batches, Room { runs: rng.below(8_000), discards: rng.below(1_500) })
+}
+
+test "the answers agree with a plain model" (seed: u64, filters: FewFilters) {
+  (batches, room) = draw_history(seed)
   compare_answers(batches, room, [no_filter] + filters)
+}
+
+// ## Searches and counts, against the same model
+
+table Hosts | words: Str          | names: [Str] {
+  all       | ""                  | ["a", "ab", "b"]
+  exact     | " host=A"           | ["a"]
+  by_start  | " host=a*"          | ["a", "ab"]
+  either    | " host=*b host=ab*" | ["ab", "b"]
+  unknown   | " host=ba"          | []
+}
+
+// These are the filters that say nothing of what was discarded.
+table Contents | words: Str                                | bodies: [Body] {
+  anything     | ""                                        | [:short, :long, :truncated]
+  has          | " has=X has=xx"                           | [:long]
+  lacks        | " lacks=xx lacks=."                       | [:short, :truncated]
+  origin       | " app=- sender=10.0.0.0/8 facility=user"  | [:short, :long, :truncated]
+  other_app    | " app=x sender=10.0.0.0/8 facility=user"  | []
+  other_sender | " app=- sender=10.0.0.0/29 facility=user" | []
+}
+
+type Last = Int where 1 <= it <= 12
+
+data Asked { filter: Filter, hosts: Hosts, contents: Contents, last: Last? }
+
+fn Asked.words(self) -> Text { "{@filter.words()}{@hosts.words}{@contents.words}" }
+
+fn Asked.search(self) -> Text {
+  "search{@words()}{@last.map(last => " last={last}") else ""}"
+}
+
+fn Asked.wants(self, sent: Sent, times: [Moment]) -> Bool {
+  @hosts.names.has(sent.host.name)
+    and @contents.bodies.has(sent.body)
+    and @filter.shows(sent.level, times)
+}
+
+fn Asked.runs(self, plain: Model) -> List<ModelRun> {
+  plain.kept().filter(run => @wants(run.sent, run.times)).sorted_by(run => latest(run.times))
+}
+
+fn Asked.discards(self, plain: Model) -> List<ModelDiscard> {
+  plain.discards.filter(it => @hosts.names.has(it.host.name) and @filter.shows(it.level, it.times))
+}
+
+fn Asked.gap_lines(self, plain: Model) -> List<Text> {
+  var lines = unattributed_lines(plain, @filter)
+  for level in Level.all.reversed() {
+    times = @discards(plain).filter(it => it.level == level).flat_map(it => it.times)
+    if not times.is_empty() { lines.push("discarded {summary(level, times)}") }
+  }
+
+  lines
+}
+
+fn Asked.search_lines(self, plain: Model) -> List<Text> {
+  runs = @runs(plain)
+  omitted = runs[..max(runs.size - (@last else runs.size), 0)]
+  var lines = @gap_lines(plain)
+  if not omitted.is_empty() {
+    lines.push("omitted {omitted.size} {omitted.sum(run => run.times.size)}")
+  }
+
+  lines + runs[omitted.size..].map(run => {
+    run.line("10.0.0.9").replace("run ", "run {run.sent.host.name} ")
+  })
+}
+
+fn Asked.host_count_lines(self, plain: Model) -> List<Text> {
+  counts = Host.all.map(host => {
+    runs = @runs(plain).filter(run => run.sent.host == host)
+    messages = runs.sum(run => run.times.size)
+    discarded = @discards(plain).filter(it => it.host == host).sum(it => it.times.size)
+    (messages + discarded, "count {host.name} {runs.size} {messages} {discarded}")
+  })
+
+  @gap_lines(plain) + counts.filter(it => it.0 > 0).sorted_by(it => -it.0).map(it => copy it.1)
+}
+
+// Every run has the same app, and the same sender.
+fn Asked.one_count_lines(self, plain: Model, value: Str) -> List<Text> {
+  runs = @runs(plain)
+  if runs.is_empty() { return @gap_lines(plain) }
+  @gap_lines(plain) + ["count {value} {runs.size} {runs.sum(run => run.times.size)} -"]
+}
+
+type FewAsked = List<Asked> where it.size <= 4
+
+const everything = Asked { filter: no_filter, hosts: :all, contents: :anything, last: none }
+
+test "searches and counts agree with the plain model" (seed: u64, drawn: FewAsked) {
+  (batches, room) = draw_history(seed)
+  var plain = Model {}
+  for batch in batches { plain.record(batch, room.runs, room.discards) }
+
+  with_saved(batches.map(batch => batch.map(sent => sent.event())), room, () => {
+    for asked in [everything] + drawn {
+      if asked.filter.is_backward() {
+        expect write_bytes("reader", "{asked.search()}\n", 1s).bytes()
+          == "error since is later than until\n"
+        continue
+      }
+
+      expect ask(asked.search()) == asked.search_lines(plain)
+      expect ask("count host{asked.words()}") == asked.host_count_lines(plain)
+      expect ask("count app{asked.words()}") == asked.one_count_lines(plain, "-")
+      expect ask("count sender{asked.words()}") == asked.one_count_lines(plain, "10.0.0.9")
+    }
+  })
+}
+
+// The messages that an answer's lines stand for.
+fn messages_in(lines: [Text]) -> Int {
+  lines.sum(line => {
+    numbers = line.words().filter_map(word => word.to_int())
+    if line.starts_with("omitted") or line.starts_with("count") {
+      numbers[1..].sum()
+    } else {
+      numbers[0]
+    }
+  })
+}
+
+// This looks only at what was sent, and not at the rules for folding or discarding.
+test "a search leaves no wanted message uncounted, and counts none twice" (
+  seed: u64,
+  asked: Asked,
+) {
+  if asked.filter.is_backward() { return }
+  (batches, room) = draw_history(seed)
+  all_sent = batches.flat_map(batch => batch)
+  with_saved(batches.map(batch => batch.map(sent => sent.event())), room, () => {
+    expect messages_in(ask(Asked { ..everything, last: asked.last }.search())) == all_sent.size
+
+    shown = messages_in(ask(asked.search()))
+    expect all_sent.count(sent => asked.wants(sent, [sent.when.moment()])) <= shown <= all_sent.size
+    expect messages_in(ask("count app{asked.words()}")) == shown
+
+    by_host = ask("count host{asked.words()}").filter(line => not line.starts_with("discarded"))
+    expect messages_in(by_host) == shown
+  })
 }
