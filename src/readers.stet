@@ -23,6 +23,8 @@ pub const options: listener.Options = listener.Options {
   memory_per_connection: 1 << 20,
   idle_timeout: 10m,
   request_read_timeout: 30s,
+  // Otherwise a new reader would wait until the long searches had ended.
+  queues_new_callers: false,
 }
 
 pub fn handle_connection(edit connection: Connection, room: Room) {

@@ -19,6 +19,7 @@ pub const options: listener.Options = listener.Options {
   drain_timeout: 15s,  // Senders that were held back may have a long backlog at a shutdown.
   files_per_connection: 0,
   memory_per_connection: 2 * max_message_size,
+  queues_new_callers: false,  // Otherwise a long search would keep new senders waiting, or out.
 }
 
 pub fn handle_connection(edit connection: Connection, local_zone: Zone) {
