@@ -34,10 +34,15 @@ pub fn max_journal_size(budget: Budget) -> Size {
 pub fn memory_needed(budget: Budget) -> Int { budget + (128 << 20) }
 
 // The store begins to refuse messages at three quarters of the limit, so this leaves time to act.
-pub fn is_memory_short() -> Bool {
-  runtime.read(:memory_limit) is some(limit)
-    and runtime.read(:memory_long_lived) is some(used)
-    and used > limit / 2
+pub fn is_memory_short() -> Bool { is_over_half(runtime.read(:memory_long_lived)) }
+
+// The same, but this also counts what connections hold, such as the answers that they've gathered.
+pub fn is_memory_short_for_answers() -> Bool {
+  is_memory_short() or is_over_half(runtime.read(:memory))
+}
+
+fn is_over_half(memory: Int?) -> Bool {
+  runtime.read(:memory_limit) is some(limit) and memory is some(used) and used > limit / 2
 }
 
 expect parse("32M") == 32 << 20

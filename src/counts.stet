@@ -17,13 +17,17 @@ fn Field.value_in(self, message: Message) -> Str {
 // What was discarded has no app or sender, so only a host's totals count it.
 pub data Totals { runs: Int = 0, messages: Int = 0, discarded: Int = 0 }
 
-pub type Counts { pub readonly by_value: Map<Text, Totals> = Map() }
+// About what the map takes for a value, apart from its text.
+const bytes_per_value = 100
+
+pub type Counts { by_value: Map<Text, Totals> = Map(), pub readonly bytes: Int = 0 }
 
 pub fn count(state: State, field: Field, filters: Filters) -> Counts {
   var counts = Counts {}
   for row in state.runs.rows.all() {
     run = row.value()
     if filters.matches_run(run) {
+      pace.wait_for_memory(counts.bytes)
       counts.add(field.value_in(run.message), Totals { runs: 1, messages: run.tally.count })
     }
 
@@ -35,6 +39,7 @@ pub fn count(state: State, field: Field, filters: Filters) -> Counts {
     (host, _, _) = row.key()
     discard = row.value()
     if filters.matches_discard(host, discard) {
+      pace.wait_for_memory(counts.bytes)
       counts.add(host, Totals { discarded: discard.tally.count })
     }
 
@@ -45,6 +50,7 @@ pub fn count(state: State, field: Field, filters: Filters) -> Counts {
 }
 
 fn Counts.add(edit self, value: Str, more: Totals) {
+  if not @by_value.has(value) { @bytes += bytes_per_value + value.size }
   edit totals = @by_value.get_or_insert(value, Totals {})
   totals.runs += more.runs
   totals.messages += more.messages

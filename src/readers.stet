@@ -15,7 +15,6 @@ import ./window { Window }
 const max_line_size = 4_096
 const rows_per_piece = 256
 const bytes_per_piece = 64 << 10
-const memory_check_interval = 50ms
 
 pub const options: listener.Options = listener.Options {
   max_connections: 64,  // A slow reader keeps its snapshot in memory.
@@ -23,8 +22,7 @@ pub const options: listener.Options = listener.Options {
   memory_per_connection: 1 << 20,
   idle_timeout: 10m,
   request_read_timeout: 30s,
-  // Otherwise a new reader would wait until the long searches had ended.
-  queues_new_callers: false,
+  queues_new_callers: false,  // or else a new reader would wait for the long searches to end
 }
 
 pub fn handle_connection(edit connection: Connection, room: Room) {
@@ -70,7 +68,7 @@ fn send_answer(edit connection: Connection, request: Request, state: State, room
 // A snapshot keeps rows in memory that the store has since dropped. A reader can ask again, but a
 // sender can't, so an answer from an outdated snapshot gives way before memory runs out.
 fn wait_until_too_costly(received_in_snapshot: Int) {
-  while tasks.sleep(memory_check_interval) is :woke {
+  while tasks.sleep(pace.memory_check_interval) is :woke {
     if database.state().received != received_in_snapshot and budget.is_memory_short() { return }
   }
 }
@@ -105,11 +103,13 @@ fn send_search(edit connection: Connection, edit answer: Answer, state: State, w
     answer.lines.add("omitted {found.omitted_runs} {found.omitted_messages}\n")
   }
 
-  while found.take_earliest() is some(next) {
-    run = state.runs.rows.get(next.key) else panic("a snapshot keeps its runs")
-    answer.lines.add(protocol.run_line_with_host(run))
-    answer.finish_row(edit connection)
-  }
+  pace.while_memory_lasts(found.bytes(), () => {
+    while found.take_earliest() is some(next) {
+      run = state.runs.rows.get(next.key) else panic("a snapshot keeps its runs")
+      answer.lines.add(protocol.run_line_with_host(run))
+      answer.finish_row(edit connection)
+    }
+  })
 }
 
 fn send_counts(
@@ -120,11 +120,15 @@ fn send_counts(
   filters: Filters,
 ) {
   answer.add_all_discards(state, filters)
-  var ranking = counts.count(state, field, filters).ranked()
-  while ranking.take_highest() is some((value, totals)) {
-    answer.lines.add(protocol.count_line(field, value, totals))
-    answer.finish_row(edit connection)
-  }
+  counted = counts.count(state, field, filters)
+  bytes = counted.bytes
+  var ranking = counted.ranked()
+  pace.while_memory_lasts(bytes, () => {
+    while ranking.take_highest() is some((value, totals)) {
+      answer.lines.add(protocol.count_line(field, value, totals))
+      answer.finish_row(edit connection)
+    }
+  })
 }
 
 fn send_hosts(edit connection: Connection, edit answer: Answer, state: State) {

@@ -16,6 +16,8 @@ pub data Search { filters: Filters = Filters {}, last: Limit? = none }
 // A run that matched. Its text stays in the snapshot until it's sent.
 pub data Match { last: Moment, key: RunKey, count: Int }
 
+const bytes_per_match = 32
+
 fn is_earlier(a: Match, b: Match) -> Bool { (a.last, a.key.1) < (b.last, b.key.1) }
 
 pub type Found {
@@ -29,6 +31,7 @@ pub fn Search.find_runs(self, runs: Runs) -> Found {
   for row in runs.rows.all() {
     run = row.value()
     if @filters.matches_run(run) {
+      pace.wait_for_memory(found.bytes())
       found.add(Match { last: run.tally.last, key: row.key(), count: run.tally.count }, @last)
     }
 
@@ -46,6 +49,8 @@ fn Found.add(edit self, next: Match, limit: Limit?) {
     @omitted_messages += omitted.count
   }
 }
+
+pub fn Found.bytes(self) -> Int { @matches.size * bytes_per_match }
 
 // The runs come out by last time, and then in the order that they began.
 pub fn Found.take_earliest(edit self) -> Match? { @matches.pop(is_earlier) }

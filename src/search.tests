@@ -1,6 +1,7 @@
 // These tests search and count over a simulated network.
+import runtime
 import zone { Zone }
-import server/scenarios { move_clock, write_bytes }
+import server/scenarios { move_clock, wait, write_bytes }
 import ./asking { ask }
 import ./budget
 import ./message { Event, Message }
@@ -223,5 +224,22 @@ test "a bad request gets one error line, and the connection stays open" {
     }
 
     expect ask("search app=-") == [c]
+  })
+}
+
+test "while memory is short, a large answer is cut off and a small one isn't" {
+  (large, small) = each(("search", "search last=1"), ("count host", "count sender"))
+  events = List.filled_by(9_000, i => event("h{i}", :info, "x"))
+  with_saved([events], plenty, () => {
+    expected = ask(small)
+    _ = write_bytes("stalled", "{large}\n", 0s)
+    wait(1s)
+    runtime.simulate_memory_shortage(true)
+
+    late = write_bytes("late", "{large}\n", 1s)
+    expect late.is_closed() and late.bytes().is_empty()
+    stalled = write_bytes("stalled", "", 1s)
+    expect stalled.is_closed() and not stalled.bytes().ends_with("end\n")
+    expect ask(small) == expected
   })
 }

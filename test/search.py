@@ -84,6 +84,50 @@ def check_heavy_requests(folder, request):
         assert not select.select(crowd, [], [], 0)[0], "the others waited for a heavy request"
 
 
+def check_stalled_readers(folder, request, count, message):
+    """A crowd asks at once, and more stall one by one, with no new message to outdate them."""
+    with running(folder), contextlib.ExitStack() as stack:
+        save([message(i) for i in range(count)])
+        whole = ask(request)
+        for crowd in [18] + [1] * 18:  # Only 40 readers fit in this memory.
+            for reader in [stack.enter_context(begin(request)) for _ in range(crowd)]:
+                assert select.select([reader], [], [], 60)[0], "a reader got no answer"
+        assert ask(request) == whole
+
+        save([message(count + i) for i in range(count)] + [b"<11>1 - gate - - - - fire"])
+        assert [line[-1] for line in ask("search severity=error")] == ["fire"]
+
+
+def check_full_store(folder):
+    """The store is full of the smallest runs, and each has a host and an app of its own."""
+    with running(folder):
+        save([from_new_host(i) for i in range(50_000)])
+        stored = int(ask("status")[1][1])
+        unattributed, discarded, omitted, _ = ask("search last=1")
+        assert int(unattributed[3]) + int(discarded[3]) + stored == 50_000
+        assert omitted == ["omitted", str(stored - 1), str(stored - 1)]
+
+        kept, named = range(50_000 - stored, 50_000), range(int(unattributed[3]), 50_000)
+        for request, values in [
+            ("search", [f"h{i}" for i in kept]),
+            ("search last=1000000", [f"h{i}" for i in kept]),
+            ("count app", sorted(f"a{i}" for i in kept)),
+            ("count host", sorted(f"h{i}" for i in named)),
+        ]:
+            lines = ask(request)
+            assert lines[:2] == [unattributed, discarded]
+            assert [line[1] for line in lines[2:]] == values
+
+
+def from_new_host(i):
+    return b"<15>1 2027-01-05T00:00:00Z h%d a%d - - - x" % (i, i)
+
+
+check_full_store("full")
+check_stalled_readers("stalled-apps", "count app", 90, lambda i: with_largest_app(i, b"a"))
+check_stalled_readers("stalled-hosts", "count host", 40_000, from_new_host)
+check_stalled_readers("stalled-search", "search", 40_000, from_new_host)
+
 # Each of these begins and ends as much of the app does, so it's slow to rule out.
 check_heavy_requests("texts", longest("search last=1", r" lacks=aa\a"))
 check_heavy_requests("patterns", longest("count host", r" app=*aa\a*"))
