@@ -46,4 +46,4 @@ None.
 - Any user of the server's machine may read. Anyone who can reach the syslog port may send, under any host's name, so each run also records its sender's address.
 - A request may be up to 4 KiB. At most 64 readers may be connected, and any more get no answer. One that's idle for ten minutes is disconnected.
 - While over half of the memory is in use, a slow answer is cut off, with no `end`, once newer messages have been saved.
-- A search or a count that has gathered thousands of runs or values is cut off then too, even if nothing newer has been saved. Those that are being sent go before those that are still gathering.
+- A search or a count that has gathered over 256 KiB (about 8,000 runs, or 2,400 short values) is cut off while over half of the memory is in use, even if nothing newer has been saved. Those that are being sent go before those that are still gathering.

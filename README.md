@@ -1,6 +1,6 @@
 # Central syslog receiver
 
-A syslog server for UDP and TCP. It reads RFC 5424 messages and the older style with no year or time zone, folds each host's repeats into runs, and keeps them within a disk budget by discarding the least severe first. Readers ask for a host's history, and see what was discarded.
+A syslog server for UDP and TCP. It reads RFC 5424 messages and the older style with no year or time zone, folds each host's repeats into runs, and keeps them within a disk budget by discarding the least severe first. Readers ask for a host's history, or search and count across all hosts, and see what was discarded.
 
 ## Running it
 Build it with `stet build`, and start it:
@@ -26,12 +26,19 @@ Then, in another bash:
     ask() { { echo "$*" >&3; sed -E '/^(end|error)/q' <&3; } 3<> /dev/tcp/127.0.0.1/5515; }
     ask history gate severity=error since=2027-01-01T00:00:00Z
     ask history printer
+    ask 'search has="LINK down" sender=127.0.0.0/8 last=10'
+    ask count host
 
 In January 2027, that prints:
 
     run 2027-01-05T08:00:00.000Z 2027-01-05T08:00:09.000Z 2 error daemon 127.0.0.1 ospf 7 - - link down
     end
     run 2026-12-31T23:59:58.000Z 2026-12-31T23:59:58.000Z 1 warning user 127.0.0.1 lpd - - - paper jam
+    end
+    run gate 2027-01-05T08:00:00.000Z 2027-01-05T08:00:09.000Z 2 error daemon 127.0.0.1 ospf 7 - - link down
+    end
+    count gate 1 2 0
+    count printer 1 1 0
     end
 
 ## Reading
@@ -41,6 +48,8 @@ A request is one line. Its answer is some lines and then `end`, or else one line
 |-|-|
 | `history HOST [FILTERS]` | What was discarded, and then the runs in the order of their last times |
 | `discarded HOST [FILTERS]` | Just what was discarded |
+| `search [FILTERS]` | What was discarded, and then the runs of all hosts in the order of their last times |
+| `count FIELD [FILTERS]` | What was discarded, and then a line for each `host`, `app` or `sender`, the largest first |
 | `hosts` | A line for each host |
 | `status` | The messages received, the runs stored, and the bytes that they use of their room |
 
@@ -53,6 +62,29 @@ The filters are `since=TIME` and `until=TIME`, and `severity=NAME`, which means 
 Times are in UTC, and a missing field is `-`. A backslash is written as `\\`, an unsafe or invalid byte as `\xNN`, and a truncated text ends with `\...`.
 
 A host has a `discarded` line for each day and severity. When that record fills too, its stalest lines join the `unattributed` totals, which may be any host's.
+
+### Searching and counting
+`search` and `count` take these filters too, and all but `last` may be repeated:
+
+| Filter | Finds the runs |
+|-|-|
+| `host=PATTERN`, `app=PATTERN` | Whose whole field matches, with `*` for any characters or none. `app=-` finds those with no app. |
+| `sender=ADDRESS`, `sender=ADDRESS/BITS` | From that address or network. An IPv6 network holds no IPv4 sender. |
+| `facility=NAME` | Of that facility, such as `auth` or `local7` |
+| `has=TEXT`, `lacks=TEXT` | That have the text within their app, process, message id, structured data or text, or within none of them. The `-` of a missing field and a truncation's `\...` don't count. |
+| `last=N` | That are the last N of the matching ones, up to 1000000. It's only for `search`. |
+
+A run has to meet every kind of filter that's given: any one of the values for `host`, `app`, `sender` and `facility`, and all of those for `has` and `lacks`. Patterns and texts ignore ASCII case, and are compared with fields as they're printed, so you can paste from an answer. Put a value in double quotes to hold spaces, and there write `""` for a quote. A backslash is never special.
+
+Both answers begin with the `unattributed` lines, and one `discarded` line for each severity, which sums those of the matching hosts. What was discarded has only a host, times and a severity, so no other filter narrows these, and `host` doesn't narrow `unattributed`. These lines follow:
+
+    omitted RUNS MESSAGES
+    run HOST FIRST LAST COUNT SEVERITY FACILITY SENDER APP PROCESS MESSAGE-ID STRUCTURED-DATA TEXT
+    count VALUE RUNS MESSAGES DISCARDED
+
+`omitted` is only there if `last` left any runs out. DISCARDED is a host's share of the `discarded` lines, and is `-` for an app or a sender. Counts are ordered by MESSAGES and DISCARDED together, and then by VALUE.
+
+Each of these requests reads every stored run, taking turns with the senders and the other readers. With a full `1G` budget that takes up to half a second, but a request with hundreds of patterns can take over a minute. A reader that hangs up keeps its place among the connected readers until its answer begins.
 
 ## Limits
 The input can't settle these:
@@ -82,6 +114,13 @@ The proofs take the libraries' word for the store's tables and for time zones. T
 - Those two proofs go from the message's bytes to its time. Other layouts of a timestamp, such as one behind a router's header, are only tested, and so is passing on the clock and `--zone`.
 - The year that's inferred for any month puts it no later than next month, and no more than ten months back. That a local time in another month than December ends up in that year is only tested.
 
+**Searching and counting**, for the filters as they were read
+- A run is found if, and only if, it meets the filters. That takes as given how one pattern matches one field, and which times and severities are in range. For those, it's only proved that a run or a tally which may hold a wanted message is never passed over.
+- A search keeps only matching runs. Their messages and the omitted ones add up to those of all the matching runs, and none is omitted unless `last` runs were kept.
+- If a run that would have matched was discarded, a tally that covers it matches too, with or without its host. The sums for the `discarded` lines add up to all of the matching tallies.
+- A count's messages add up to the same total as a search's, and so do the hosts' shares of the discards.
+- Reading the filters, matching a pattern, the order of the lines, which runs `last` keeps, the numbers of runs, and which severity's or value's line a message is counted in are only tested. So is writing the lines out.
+
 **Printing**
 - No field of a received message has a line ending, or any other character that could control a terminal. Joining the fields into a line is only tested.
 
@@ -93,3 +132,4 @@ These are only tested:
 - Crashes, power failures, a full disk, shutdown and concurrent senders, in simulation.
 - That a row takes no more of the disk than its computed size. A run's is proved to count all of its texts, but the store's own bytes are only measured (src/budget.tests).
 - The folder's real size, and that slow readers can't use up the memory. test/flood.py checks both while it floods the built server.
+- That heavy or stalled searches and counts leave time and memory for the senders and the other readers. test/search.py checks that on the built server.
