@@ -1,7 +1,9 @@
 # Notes
 
 ## Open questions
-None.
+A `*` before the month is meant to date a message on arrival. That clashes with rules 3 and 8, which its ticket doesn't name, so for now those rules win.
+- Should a `*` outrank rule 8? `*Mar  1 00:00:41.123 UTC:` is still filed under March 1. So `search since=15m` still misses the restart of a router that names its zone as UTC or GMT.
+- Should a `*` outrank rule 3? `*Dec 31 23:59:58`, received in January, is still filed under the December just ended.
 
 ## Rules that must always hold
 1. No error is discarded for space while a debug message remains stored. More widely, nothing is discarded while something less severe is kept.
@@ -19,9 +21,10 @@ None.
 - One `--zone` applies to every device's old-style timestamps, apart from those that say UTC or GMT.
 - An old-style date falls in the twelve months that end with next month, so January, received in December, is in the year about to begin. The month of arrival is taken in `--zone`, even for a time in UTC.
 - A local time that a change of the clocks makes ambiguous means the moment nearer to its arrival.
-- An RFC 3339 timestamp is believed, however far off it is. So is a year from 1970 to 2099 that comes before an old-style time, as in `Dec 31 2026 23:59:58` or `2026 Dec 31 23:59:58`.
+- An RFC 3339 timestamp is believed, however far off it is. So is a year from 1970 to 2099 that comes before an old-style time, as in `Dec 31 2026 23:59:58` or `2026 Dec 31 23:59:58`, unless a `*` dates the message on arrival.
 - A number after an old-style time isn't taken for a year, since text may begin with a number. So `Dec 31 23:59:58 2025 sw1 …`, as H3C switches send it, gets an inferred year and its sender's address, and `2025 sw1` stays in the text.
-- A router's clock is believed even if it's marked as not synchronized, as in `*Mar  1`. One that was never set files its messages under the wrong date.
+- A `*` straight before an old-style month, as in `*Mar  1` or `1993 *Mar  1`, gives the message its time of arrival, unless rule 3 or 8 applies. It changes nothing else and isn't stored, so marked and unmarked repeats fold. A time with a `.` there is believed.
+- A `*` doesn't make a timestamp readable, so `*Feb 29` in an ordinary year stays in the text.
 - An old-style timestamp may follow a Cisco header, such as `123: core-1: 000456: `. Its name is the host, both of its counters are dropped, and the message id is `-`. With no readable timestamp after it, a leading number may be text, so it stays. A run that was stored with counters as its message id keeps them.
 - The word straight after an old-style time that doesn't end in a colon is a zone's name in two cases. `UTC:` or `GMT:` puts the time in UTC, and is dropped. Behind a router's header, any other two to seven capital letters and a colon are kept as structured data, such as `[clock zone="CET"]`. The app and the text follow either, and no host is looked for.
 - A message with no readable timestamp gets its time of arrival, one with no host gets its sender's address, and one with no priority is user.notice. What wasn't understood stays in the text, such as another vendor's header or February 29 in an ordinary year.
