@@ -35,6 +35,7 @@ pub data Stamp {
   day: Int,
   time: time.TimeOfDay,
   zone_name: ZoneName,
+  is_clock_unset: Bool = false,
 }
 
 // Whether `moment` is when the clocks showed the stamp in that year: those of UTC if it says so,
@@ -64,7 +65,8 @@ pub spec fn Stamp.utc_moment(self, local_zone: Zone, now: Moment) -> Moment? {
   (try time.Date.of(year, @month, @day)).at(@time)
 }
 
-// Returns none if the year, whether stated or inferred, has no such day.
+// Returns the time to file a message under, if it has this stamp and arrives `now`. Returns none if
+// the year, whether stated or inferred, has no such day.
 pub fn Stamp.moment(self, local_zone: Zone, now: Moment) -> Moment? {
   claim if @year is none
       and @month == 12
@@ -79,8 +81,15 @@ pub fn Stamp.moment(self, local_zone: Zone, now: Moment) -> Moment? {
     try infer_date(@month, @day, local_zone.to_local(now).date)
   }
 
+  // The rules for UTC and for December hold even if the clock isn't set (NOTES.md, 8 and 3).
   if @zone_name is :utc { return date.at(@time) }
+  if @is_clock_unset and not @is_in_december_just_ended(local_zone, now) { return now }
   moment_of(zone.LocalTime { date, time: @time }, local_zone, now)
+}
+
+// A stamp that gives its own year doesn't count.
+fn Stamp.is_in_december_just_ended(self, local_zone: Zone, now: Moment) -> Bool {
+  @year is none and @month == 12 and local_zone.to_local(now).date.month == 1
 }
 
 // When the clocks change, a local time can mean two moments. This takes the one nearer to `now`.

@@ -1,6 +1,7 @@
 // These tests run the real main on a simulated network, disk and clock.
 import random
 import tasks
+import time
 import zone
 import server/scenarios {
   checkpoint, close, connect_to, move_clock, power_loss, run_command, send_sigterm, set_disk_fault,
@@ -70,7 +71,7 @@ test "a router's repeats fold, whether its counters rise, skip or start again" {
     move_clock(moment("2027-01-06T12:00:00Z") - Clock.now())
     send("udp", "<187>7: rtr1: Jan  6 09:00:00.000: %LINK-3-UPDOWN: Gi0/1 down")
     send("udp", "<187>9: rtr1: 000456: Jan  6 09:00:05.000: %LINK-3-UPDOWN: Gi0/1 down")
-    send("udp", "<187>1: rtr1: *Jan  6 09:00:09.000: %LINK-3-UPDOWN: Gi0/1 down")
+    send("udp", "<187>1: rtr1: .Jan  6 09:00:09.000: %LINK-3-UPDOWN: Gi0/1 down")
     origin = "error local7 127.0.0.1 %LINK-3-UPDOWN - - -"
     expect ask("history rtr1")
       == ["run 2027-01-06T08:00:00.000Z 2027-01-06T08:00:09.000Z 3 {origin} Gi0/1 down"]
@@ -88,7 +89,8 @@ test "a router's repeats fold, whether its counters rise, skip or start again" {
 
 table Layout     | pattern: Str {
   usual          | "%b %e %T.000:"
-  unsynchronized | "*%b %e %T:"
+  unsynchronized | ".%b %e %T:"
+  unset          | "*%b %e %T:"
   with_year      | "%Y %b %e %T:"
   rfc3339        | "%FT%TZ"
 }
@@ -100,16 +102,22 @@ test "whatever a router's counters are, only a change of message begins a run" (
   now = moment("2027-01-01T06:00:00Z")
   with_server(() => {
     move_clock(now - Clock.now())
+    var filed = List<(Bool, Moment)>()
     for flap in flaps {
       first = flap.counter.map(number => "{number}") else ""
       second = flap.second_counter.map(number => "{Int(number).zero_pad(6)}: ") else ""
-      stamp = zone.format(flap.layout.pattern, now - 1s * flap.seconds_ago)
+      stated = now - 1s * flap.seconds_ago
+      stamp = zone.format(flap.layout.pattern, stated)
+
+      // It's January, so a time in December stands even if the clock isn't set.
+      is_dated_on_arrival = flap.layout is :unset and not stamp.contains("Dec")
+      filed.push((flap.is_up, if is_dated_on_arrival { Clock.now() } else { stated }))
       send("udp", "<187>{first}: rtr1: {second}{stamp} %LINK: up={flap.is_up}")
     }
 
-    expected = flaps
-      .chunks_by(flap => flap.is_up)
-      .map(run => (run[0].is_up, run.map(flap => now - 1s * flap.seconds_ago)))
+    expected = filed
+      .chunks_by(((is_up, _)) => is_up)
+      .map(run => (run[0].0, run.map(((_, at)) => at)))
       .sorted_by(((_, times)) => model.latest(times))
       .map(((is_up, times)) => {
         "run {model.summary(:error, times)} local7 127.0.0.1 %LINK - - - up={is_up}"
@@ -159,6 +167,65 @@ test "a time that says UTC or GMT is stored in UTC, and a router's other zone is
     send("udp", "<14>Jan  6 09:00:00 web1 UTC: x")
     expect ask("history web1")
       == ["run 2027-01-06T08:00:00.000Z 2027-01-06T08:00:00.000Z 1 info user 127.0.0.1 UTC - - - x"]
+  })
+}
+
+// Sends at that time on 6 January 2027. The clock can only be set to within a millisecond, so this
+// returns the exact time, as an answer has it.
+fn send_at(clock: Str, device: Str, bytes: [u8]) -> Text {
+  move_clock(moment("2027-01-06T{clock}Z") - Clock.now())
+  arrival = Clock.now()
+  send(device, bytes)
+  time.format(arrival)
+}
+
+test "a message is dated on arrival while its router's clock isn't set" {
+  with_server("--zone Europe/Berlin", () => {
+    restart = "%SYS-5-RESTART: System restarted"
+    var at = send_at("12:00:00", "udp", "<189>1: rtr1: *Mar  1 00:00:41.123: {restart}")
+    expect ask("search since=15m")
+      == ["run rtr1 {at} {at} 1 notice local7 127.0.0.1 %SYS-5-RESTART - - - System restarted"]
+    expect ask("history rtr1 until=2027-01-01T00:00:00Z").is_empty()
+
+    // TCP isn't read at once, so a message with no timestamp goes along to show when it arrived.
+    down = "%LINK-3-UPDOWN: Gi0/1 down\n"
+    witness = "<15>1 - witness - - - -\n"
+    _ = send_at("12:00:04", "tcp", "<187>2: rtr1: *Mar  1 00:00:45.000: {down}{witness}")
+    at = ask("history witness")[0].split(' ').list()[1]
+    _ = send_at("12:01:04", "tcp", "<187>3: rtr1: *Mar  1 00:01:45.000: {down}")
+    _ = send_at("12:02:30", "tcp", "<187>4: rtr1: Jan  6 13:02:04.000: {down}")
+    expect ask("history rtr1 severity=error") == [
+      "run {at} 2027-01-06T12:02:04.000Z 3 error local7 127.0.0.1 %LINK-3-UPDOWN - - - Gi0/1 down",
+    ]
+
+    at = send_at(
+      "12:03:00",
+      "udp",
+      "<189>1: rtr2: 000001: *Mar  1 1993 01:00:41.123 CET: {restart}",
+    )
+    expect ask("history rtr2") == [
+      "run {at} {at} 1 notice local7 127.0.0.1 %SYS-5-RESTART - - [clock zone=\"CET\"] System restarted",
+    ]
+
+    at = send_at("12:04:00", "udp", "<189>*Jan  1 00:00:09 sw1 stp[4]: port 3 forwarding")
+    expect ask("history sw1")
+      == ["run {at} {at} 1 notice local7 127.0.0.1 stp 4 - - port 3 forwarding"]
+
+    _ = send_at(
+      "12:05:00",
+      "udp",
+      "<189>5: rtr3: .Jan  5 09:00:00.000: %SYS-5-CONFIG_I: Configured",
+    )
+    _ = send_at("12:05:00", "udp", "<14>Jan  5 09:00:00 web1 cron[2]: *Mar  1 00:00:41 was seen")
+    expect ask("search until=2027-01-06T00:00:00Z") == [
+      "run rtr3 2027-01-05T08:00:00.000Z 2027-01-05T08:00:00.000Z 1 notice local7 127.0.0.1 %SYS-5-CONFIG_I - - - Configured",
+      "run web1 2027-01-05T08:00:00.000Z 2027-01-05T08:00:00.000Z 1 info user 127.0.0.1 cron 2 - - *Mar  1 00:00:41 was seen",
+    ]
+
+    at = send_at("12:06:00", "udp", "<189>6: rtr4: *Mar  1 25:00:41: {restart}")
+    expect ask("history rtr4").is_empty()
+    expect ask("history 127.0.0.1")
+      == ["run {at} {at} 1 notice local7 127.0.0.1 6 - - - rtr4: *Mar  1 25:00:41: {restart}"]
   })
 }
 

@@ -154,9 +154,20 @@ const router_headers = [
   ("123: 10.1.1.1: 000456: ", "10.1.1.1"),
 ]
 
-const layouts = ["%b %e %T", "*%b %e %T.000", ".%b %d %T", "*%b %e %Y %T", "%Y %b %e %T"]
+const layouts = [
+  "%b %e %T", "%b %e %T.000", ".%b %d %T", "%b %e %Y %T", "%Y %b %e %T", "*%b %e %T.000",
+  "*%b %e %Y %T", "%Y *%b %e %T",
+]
 
-test "behind any router's header, and in any layout, a message gets its own time back" (
+// The time that a message is filed under, if its timestamp doesn't say UTC.
+fn expected_time(layout: Str, sent: Moment, arrived: Moment, local_zone: Zone) -> Moment {
+  is_december_rule = not layout.contains("%Y")
+    and local_zone.format("%b", sent) == "Dec"
+    and local_zone.format("%b", arrived) == "Jan"
+  if layout.has('*') and not is_december_rule { arrived } else { sent }
+}
+
+test "behind any header, and in any layout, a message gets its own time back unless it has a *" (
   since_2000: SecondsIntoCentury,
   delay: SecondsLate,
 ) {
@@ -166,7 +177,7 @@ test "behind any router's header, and in any layout, a message gets its own time
     for layout in layouts {
       frame = "<187>{header}{zone.format(layout, sent)}: %LINK-3-UPDOWN: down"
       event = event_of(frame, arrival, Zone.new_utc()) else panic("the frame is empty")
-      expect event.time == sent
+      expect event.time == expected_time(layout, sent, arrival.time, Zone.new_utc())
       expect event.message.host == host and event.message.message_id == ""
       expect event.message.app == "%LINK-3-UPDOWN" and event.message.text == "down"
     }
@@ -213,7 +224,8 @@ test "a time with a zone's name comes out the same as its new-style twin, in any
       name = sim.one_of(["PT", "CET", "UTCX", "EASTERN"])
       local = "<187>{header}{local_zone.format(layout, sent)} {name}: {ending}"
       event = event_of(local, arrival, local_zone) else panic("the frame is empty")
-      expect local_zone.to_local(event.time) == local_zone.to_local(sent)
+      expected = expected_time(layout, sent, arrival.time, local_zone)
+      expect local_zone.to_local(event.time) == local_zone.to_local(expected)
       expect event.message
         == read("<187>1 - {host} {app} - - [clock zone=\"{name}\"] link down").message
     }
@@ -294,5 +306,68 @@ test "a damaged message still has a host, and no field can break a line" (at: u8
 
     everything = "{words}{message.structured_data}{message.text}"
     expect not everything.char_list().any(char => char.is_unsafe_to_print())
+  }
+}
+
+// ## A clock that isn't set
+
+test "a * before the month dates a message on arrival, whatever time it gives" {
+  stamp = each(
+    "*Mar  1 00:00:41",
+    "*Jan  6 11:59:59",
+    "*Feb  1 00:00:00",
+    "*Feb 29 2024 08:00:00",
+    "1993 *Mar  1 00:00:41",
+    "7: *Mar  1 2099 00:00:41 CET:",
+    "*Dec 31 2026 23:59:58",
+  )
+  for rule in zone_rules { expect dated(stamp, now, rule) == "2027-01-06 12:00:00" }
+}
+
+test "with a * too, a time that says UTC or GMT keeps that day and time" {
+  name = each("UTC", "GMT")
+  expect dated("*Mar  1 00:00:41 {name}:", now, berlin) == "2026-03-01 00:00:41"
+  expect dated("7: *Mar  1 1993 00:00:41 {name}:", now, berlin) == "1993-03-01 00:00:41"
+
+  // After a colon, the word is the app.
+  expect dated("*Mar  1 00:00:41: {name}:", now, berlin) == "2027-01-06 12:00:00"
+}
+
+test "with a * too, December is in the year just ended, but only while it's January in the zone" {
+  for (received, expected) in [
+    ("2026-12-31T22:59:59Z", "2026-12-31 22:59:59"),
+    ("2026-12-31T23:00:00Z", "2026-12-01 07:00:00"),
+    ("2027-01-31T22:59:59Z", "2026-12-01 07:00:00"),
+    ("2027-01-31T23:00:00Z", "2027-01-31 23:00:00"),
+  ] {
+    expect dated("*Dec  1 08:00:00", received, berlin) == expected
+  }
+}
+
+test "a * doesn't make a timestamp readable" {
+  stamp = each(
+    "*Feb 29 08:00:00",
+    "*Feb 29 1993 08:00:00",
+    "*Jan 32 08:00:00",
+    "*Jan  0 08:00:00",
+    "*Mar  1 25:00:41",
+    "**Mar  1 00:00:41",
+    "*.Mar  1 00:00:41",
+    ".*Mar  1 00:00:41",
+    "* Mar  1 00:00:41",
+    "*1993 Mar  1 00:00:41",
+    "*1993-03-01T00:00:41Z",
+  )
+  expect read("<13>{stamp} gate up") == read("<13>1 - - - - - - {stamp} gate up")
+  expect read("<13>7: gate: {stamp}: up") == read("<13>1 - - 7 - - - gate: {stamp}: up")
+}
+
+test "a * changes nothing about a message but its time" (ending: List<u8>) {
+  for (header, _) in router_headers {
+    stamp = sim.one_of(["Mar  1 00:00:41", "Mar  1 1993 00:00:41.123", "Dec 31 23:59:58"])
+    for words in [" ", ": ", " sw1 stp[4]: ", ": %SYS-5-RESTART: ", " CET: ", " UTC: ", " *Mar "] {
+      marked = read(concat(["<189>{header}*{stamp}{words}", ending]))
+      expect marked.message == read(concat(["<189>{header}{stamp}{words}", ending])).message
+    }
   }
 }

@@ -168,7 +168,7 @@ fn cut_stamp(bytes: [u8], is_behind_header: Bool) -> (Stamp, [u8])? {
   (leading_year, after_year) = cut_year(bytes)
   (marked_month, after_month) = cut_word(after_year)
 
-  // A router marks the time like this while its clock isn't synchronized.
+  // A router writes "*" until its clock has been set, and "." if it has since lost its time server.
   month_name = marked_month.strip_prefix("*") else marked_month.strip_prefix(".") else marked_month
   month = try parse_month(month_name)
   (day, after_day) = cut_word(after_month)
@@ -193,6 +193,7 @@ fn cut_stamp(bytes: [u8], is_behind_header: Bool) -> (Stamp, [u8])? {
     day: try day.parse_digits(10),
     time: try time.TimeOfDay.parse(clock.strip_suffix(":") else clock),
     zone_name,
+    is_clock_unset: marked_month.starts_with("*"),
   }
 
   (stamp, rest)
