@@ -65,6 +65,20 @@ pub spec fn Stamp.utc_moment(self, local_zone: Zone, now: Moment) -> Moment? {
   (try time.Date.of(year, @month, @day)).at(@time)
 }
 
+// The year that the stamp gives, or else the one that's inferred.
+spec fn Stamp.full_year(self, local_zone: Zone, now: Moment) -> Int {
+  @year else infer_year(@month, local_zone.to_local(now).date)
+}
+
+// Whether the stamp is a real day from a clock that isn't set, and neither the rule for UTC nor the
+// one for December covers it.
+pub spec fn Stamp.is_dated_on_arrival(self, local_zone: Zone, now: Moment) -> Bool {
+  @is_clock_unset
+    and time.Date.of(@full_year(local_zone, now), @month, @day) is not none
+    and @zone_name is not :utc
+    and (@year is not none or @month != 12 or local_zone.to_local(now).date.month != 1)
+}
+
 // Returns the time to file a message under, if it has this stamp and arrives `now`. Returns none if
 // the year, whether stated or inferred, has no such day.
 pub fn Stamp.moment(self, local_zone: Zone, now: Moment) -> Moment? {
@@ -74,6 +88,18 @@ pub fn Stamp.moment(self, local_zone: Zone, now: Moment) -> Moment? {
       and year_just_ended(now, local_zone) is some(year) {
     result is some(moment) and @is_at(moment, year, local_zone)
   }
+
+  claim if @is_dated_on_arrival(local_zone, now) { result == now }
+
+  // A clock that has been set is believed. The library's claims leave out the calendar's two ends.
+  claim if not @is_clock_unset
+      and 0 < @full_year(local_zone, now) < 9999
+      and result is some(moment) {
+    @is_at(moment, @full_year(local_zone, now), local_zone)
+  }
+
+  // Whether a stamp can be read doesn't depend on whether its clock is set.
+  claim (result is none) == (time.Date.of(@full_year(local_zone, now), @month, @day) is none)
 
   date = if @year is some(year) {
     try time.Date.of(year, @month, @day)

@@ -53,6 +53,15 @@ pub fn event_of(frame: [u8], arrival: Arrival, local_zone: Zone) -> Event? {
     }
   }
 
+  // Apart from those two, a message from a clock that isn't set is dated on arrival.
+  claim every size in 0..=5 {
+    if is_priority(frame, size)
+        and rfc3164.usual_stamp(without_line_endings(frame[size..])) is some(stamp)
+        and stamp.is_dated_on_arrival(local_zone, arrival.time) {
+      result is some(event) and event.time == arrival.time
+    }
+  }
+
   claim if is_printable(arrival.sender) and result is some(event) { event.message.is_printable() }
 
   line = frame[..(try frame.find_last_where(byte => not line_endings.has(byte))) + 1]
@@ -60,7 +69,7 @@ pub fn event_of(frame: [u8], arrival: Arrival, local_zone: Zone) -> Event? {
   prove every size in 0..=5 {
     if is_priority(frame, size)
         and rfc3164.usual_stamp(without_line_endings(frame[size..])) is not none {
-      body == without_line_endings(frame[size..]) and body[0].is_letter()
+      body == without_line_endings(frame[size..]) and (body[0].is_letter() or body[0] == '*')
     }
   }
 

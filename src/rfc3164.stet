@@ -34,7 +34,7 @@ spec fn says_utc(bytes: [u8]) -> Bool {
 
 // The timestamp, if `body` begins with one that's laid out as the RFC has it:
 // "Dec 31 23:59:58 " or "Jan  1 23:59:58 ". It's in UTC if the next word says so.
-pub spec fn usual_stamp(body: [u8]) -> Stamp? {
+spec fn unmarked_stamp(body: [u8]) -> Stamp? {
   if body.size < 16 or body[3] != ' ' or body[6] != ' ' or body[15] != ' ' { return none }
   month = try usual_month(body[..3])
   digits = if body[4] == ' ' { body[5..6] } else { body[4..6] }
@@ -49,6 +49,12 @@ pub spec fn usual_stamp(body: [u8]) -> Stamp? {
   }
 }
 
+// The same, but there may be a "*" before it.
+pub spec fn usual_stamp(body: [u8]) -> Stamp? {
+  if body.is_empty() or body[0] != '*' { return unmarked_stamp(body) }
+  Stamp { ..try unmarked_stamp(body[1..]), is_clock_unset: true }
+}
+
 // The claims on dating would say nothing if no real timestamp had that layout.
 pub proof fn usual_stamps_are_covered() {
   claim usual_stamp("Dec 31 23:59:58 gate up") is some(stamp)
@@ -57,6 +63,7 @@ pub proof fn usual_stamps_are_covered() {
   claim usual_stamp("Dec  1 00:00:00 gate up") is some(stamp)
     and (stamp.month, stamp.day) == (12, 1)
   claim usual_stamp("Jan  6 09:00:00 UTC: up") is some(stamp) and stamp.zone_name is :utc
+  claim usual_stamp("*Mar  1 00:00:41 gate up") is some(stamp) and stamp.is_clock_unset
 }
 
 // `event` starts with the time of arrival and the sender's address, which stand if `body` has no
@@ -72,6 +79,11 @@ pub fn parse(body: [u8], take event: Event, local_zone: Zone) -> Event {
   claim if usual_stamp(body) is some(stamp)
       and stamp.utc_moment(local_zone, old event.time) is some(moment) {
     result.time == moment
+  }
+
+  claim if usual_stamp(body) is some(stamp)
+      and stamp.is_dated_on_arrival(local_zone, old event.time) {
+    result.time == old event.time
   }
 
   var rest = body
@@ -174,11 +186,13 @@ fn cut_stamp(bytes: [u8], is_behind_header: Bool) -> (Stamp, [u8])? {
   (day, after_day) = cut_word(after_month)
   (middle_year, after_date) = cut_year(after_day)
   (clock, after_clock) = cut_word(after_date)
+  spec plain = bytes.strip_prefix("*") else bytes
+  prove if usual_stamp(bytes) is not none { month_name == plain[..3] and after_month == plain[4..] }
   prove if usual_stamp(bytes) is not none {
-    day == (if bytes[4] == ' ' { bytes[5..6] } else { bytes[4..6] }) and after_day == bytes[7..]
+    day == (if plain[4] == ' ' { plain[5..6] } else { plain[4..6] }) and after_day == plain[7..]
   }
 
-  prove if usual_stamp(bytes) is not none { clock == bytes[7..15] and after_clock == bytes[16..] }
+  prove if usual_stamp(bytes) is not none { clock == plain[7..15] and after_clock == plain[16..] }
 
   // A colon ends the timestamp, so a word such as "OSPF:" after it is the app.
   (zone_name, rest) = if clock.ends_with(":") {
