@@ -121,6 +121,13 @@ pub fn parse(body: [u8], take event: Event, local_zone: Zone) -> Event {
   event
 }
 
+// Dating a message on arrival changes nothing about it but its time.
+pub proof fn mark_changes_only_the_time(body: [u8], event: Event, local_zone: Zone) {
+  require usual_stamp(body) is some(stamp) and stamp.is_dated_on_arrival(local_zone, event.time)
+
+  claim parse(body, event, local_zone).message == parse(body[1..], event, local_zone).message
+}
+
 // Returns the first word, and what follows the space after it.
 fn cut_word(bytes: [u8]) -> ([u8], [u8]) {
   (word, rest) = bytes[bytes.skip(0, " ")..].cut(' ')
@@ -174,7 +181,9 @@ fn cut_timestamp(
 
 fn cut_stamp(bytes: [u8], is_behind_header: Bool) -> (Stamp, [u8])? {
   claim if not is_behind_header and usual_stamp(bytes) is some(stamp) {
-    result is some((found, _)) and found == stamp
+    result is some((found, rest))
+      and found == stamp
+      and (stamp.zone_name is :utc or rest == bytes[if stamp.is_clock_unset { 17 } else { 16 }..])
   }
 
   (leading_year, after_year) = cut_year(bytes)
