@@ -140,6 +140,18 @@ def check_largest_from_router(folder):
         assert runs == [("2", 'zone="CET"]', filler), ("2", 'zone="CET"]', 1)]
 
 
+def check_largest_with_unset_clock(folder):
+    header = b"<189>1: rtr1: *Mar  1 1993 00:00:41.123: "
+    with running(folder):
+        with socket.socket(type=socket.SOCK_DGRAM) as device:
+            device.sendto(header.ljust(65_507, b"x"), SYSLOG)
+        with socket.create_connection(SYSLOG) as device:
+            device.sendall(header.ljust(65_536, b"x") + b"\n")
+        wait_until_saved(2)
+        sizes = sorted(len(header) + len(line[-1]) for line in ask("search host=rtr1 since=15m"))
+        assert sizes == [65_507, 65_536], "the messages weren't dated on arrival"
+
+
 def check_queued_datagrams(folder):
     for _ in range(5):  # The server may notice either the signal or the datagrams first.
         with running(folder) as server, socket.socket(type=socket.SOCK_DGRAM) as device:
@@ -192,6 +204,7 @@ assert start("unused", LEAST_MEMORY // 2).wait(30) == 2, "a budget too large for
 check_crowd("crowd")
 check_flapping_link("flapping")
 check_largest_from_router("largest-router")
+check_largest_with_unset_clock("unset-clock")
 check_queued_datagrams("queued")
 check_flood("smallest", BUDGET // 100, lambda i: b"<191>%d" % i)
 check_flood("largest", BUDGET // 30_000, lambda i: largest(i, b"x"))
