@@ -41,6 +41,17 @@ In January 2027, that prints:
     count printer 1 1 0
     end
 
+## A clock that isn't set
+A router that has just rebooted puts a `*` before the month until its clock has been set:
+
+    <189>1: rtr1: *Mar  1 00:00:41.123: %SYS-5-RESTART: System restarted
+
+Such a message gets its time of arrival, so `search since=15m` finds it. The device's own time and the `*` are dropped, and the rest is read as usual. A `.` there means that the clock was set and has only lost its time server, so that time is believed.
+
+In two cases the device's time stands, even with a `*`:
+- It says UTC or GMT, as in `*Mar  1 00:00:41.123 UTC:`.
+- It's in December, has no year, and arrives in January. It's then in the year just ended.
+
 ## Reading
 A request is one line. Its answer is some lines and then `end`, or else one line that begins with `error`. If the connection closes before either, the answer is incomplete, so ask again.
 
@@ -111,8 +122,10 @@ The proofs take the libraries' word for the store's tables and for time zones. T
 **Dating**
 - A message that begins as `<34>Dec 31 23:59:58 ` does, with any priority or none, and that arrives in January in the zone, is dated to that day and time in the year just ended. That's in UTC if the next word is `UTC:` or `GMT:`, and otherwise in the zone. (If the zone's clocks skipped that time, it's only proved to be within eight days.)
 - One that begins as `<34>Jan  6 09:00:00 UTC: ` does, in any month and with `GMT:` too, is dated to exactly that day and time in UTC, in the inferred year, whatever the zone is. That year has to have such a day.
-- Those two proofs go from the message's bytes to its time. Other layouts of a timestamp, such as one behind a router's header, are only tested, and so is passing on the clock and `--zone`.
-- The year that's inferred for any month puts it no later than next month, and no more than ten months back. That a local time in another month than December ends up in that year is only tested.
+- Both of those hold with a `*` before the month too. Any other message that begins as `<34>*Mar  1 00:00:41 ` does gets its time of arrival, if the inferred year has that day. What follows its priority is otherwise read just as it would be without the `*`.
+- Those three proofs go from the message's bytes to its time. Other layouts of a timestamp, such as one behind a router's header, are only tested, and so is passing on the clock and `--zone`.
+- The year that's inferred for any month puts it no later than next month, and no more than ten months back.
+- Once a timestamp has been read as having no `*`, it's dated to its own day and time, in the year that it gives or the inferred one, with the same allowance for a skipped time. That's for the years 1 to 9998.
 
 **Searching and counting**, for the filters as they were read
 - A run is found if, and only if, it meets the filters. That takes as given how one pattern matches one field, and which times and severities are in range. For those, it's only proved that a run or a tally which may hold a wanted message is never passed over.
