@@ -107,28 +107,30 @@ The input can't settle these:
 ## What's proved, and what's tested
 The proofs take the libraries' word for the store's tables and for time zones. They're about calls that return, and about a folder that only this server has written.
 
+Nothing proves that a message which was sent gets saved, or that the server stays within its memory. A message that's lost before it's saved is in no count. REVIEWS.md has two ways in which a burst from many TCP senders loses some.
+
 **Folding**
 - A message folds if, and only if, it's identical to its host's previous one, isn't truncated, and that one's run is still stored. That adds one to the run's count and leaves it with the earliest and latest times. Any other message begins a run, and no other run changes. That a router's counters are dropped first, so that its repeats are identical, is only tested.
 
-**Discarding**, after each batch and each step of a cut in the budget
-- Nothing stored is less severe than anything that was just discarded, even if that arrived in the same batch. So no error goes while a debug message remains. Of equally severe runs, the oldest goes first.
-- The runs' computed sizes fit their room, and the last run to go wouldn't have fitted. That room is never less than the budget's share. That the steps of a cut get down to that share is only tested.
-- A discarded run's count and times join the tally for its own host, day and severity. When that record is full, the stalest tallies join their own severity's total, and no more of them than have to. The record's computed size is that of its rows.
+**Discarding**, after each batch of messages is saved, and after each step of shrinking to a smaller budget
+- Nothing stored is less severe than anything that was just discarded, even if that arrived in the same batch. So no error goes while a debug message remains. Of equally severe runs, the one that began to arrive first goes first, whatever its times are.
+- The runs fit their room, going by their computed sizes, and the last run to go wouldn't have fitted. That room is never less than their share of the budget. That shrinking gets all the way down to that share is only tested.
+- A discarded run's count and times join the tally for its own host, day and severity. When the tallies fill their room, those that were added to longest ago join their severity's `unattributed` total, and no more of them than have to.
 
 **Counting**
 - After every change, the counts of the runs and of the discards add up to the number of messages saved. No count moves to another severity, or to another host's or day's tally.
-- Messages leave the inbox once each and in order, and the writer starts to save each batch that it takes. However often that's tried, the batch is counted at most once. That the save goes through is only tested.
+- Messages that are waiting in memory are taken for saving once each, and in order. However often a save is tried, its messages are counted at most once. That the save goes through is only tested.
 
 **Dating**
 - A message that begins as `<34>Dec 31 23:59:58 ` does, with any priority or none, and that arrives in January in the zone, is dated to that day and time in the year just ended. That's in UTC if the next word is `UTC:` or `GMT:`, and otherwise in the zone. (If the zone's clocks skipped that time, it's only proved to be within eight days.)
 - One that begins as `<34>Jan  6 09:00:00 UTC: ` does, in any month and with `GMT:` too, is dated to exactly that day and time in UTC, in the inferred year, whatever the zone is. That year has to have such a day.
 - Both of those hold with a `*` before the month too. Any other message that begins as `<34>*Mar  1 00:00:41 ` does gets its time of arrival, if the inferred year has that day. What follows its priority is otherwise read just as it would be without the `*`.
-- Those three proofs go from the message's bytes to its time. Other layouts of a timestamp, such as one behind a router's header, are only tested, and so is passing on the clock and `--zone`.
 - The year that's inferred for any month puts it no later than next month, and no more than ten months back.
-- Once a timestamp has been read as having no `*`, it's dated to its own day and time, in the year that it gives or the inferred one, with the same allowance for a skipped time. That's for the years 1 to 9998.
+- An old-style timestamp with no `*` stands for its own day and time, in the year that it gives or the inferred one, with the same allowance for a skipped time. That's for the years 1 to 9998.
+- Only the first three of these go all the way from a message's bytes to its time. For any other message, reading its timestamp and filing it under that time are only tested. That includes a plain `Jan  6 09:00:00`, any time behind a router's header, and all RFC 5424 times. Passing on the clock and `--zone`, and choosing within an hour that the clocks repeat, are only tested too.
 
 **Searching and counting**, for the filters as they were read
-- A run is found if, and only if, it meets the filters. That takes as given how one pattern matches one field, and which times and severities are in range. For those, it's only proved that a run or a tally which may hold a wanted message is never passed over.
+- A run is found if, and only if, it meets the filters. For `since`, `until` and `severity`, only half of that is proved: no run or tally that may hold a wanted message is passed over. That they leave out the others is only tested.
 - A search keeps only matching runs. Their messages and the omitted ones add up to those of all the matching runs, and none is omitted unless `last` runs were kept.
 - If a run that would have matched was discarded, a tally that covers it matches too, with or without its host. The sums for the `discarded` lines add up to all of the matching tallies.
 - A count's messages add up to the same total as a search's, and so do the hosts' shares of the discards.
@@ -141,7 +143,7 @@ Each change is also checked as it's saved, for the counts and for the order of d
 
 These are only tested:
 - The rest of parsing, TCP framing, and that escaping loses nothing.
-- The answers that readers get. They're compared with a plain model (src/model.tests) on drawn messages and filters, and long ones are checked for their order and for coming from one snapshot.
+- The answers that readers get, including all of `history`, `discarded` and `hosts`. They're compared with a plain model (src/model.tests) on drawn messages and filters, and long ones are checked for their order and for coming from one snapshot.
 - Crashes, power failures, a full disk, shutdown and concurrent senders, in simulation.
 - That a row takes no more of the disk than its computed size. A run's is proved to count all of its texts, but the store's own bytes are only measured (src/budget.tests).
 - The folder's real size, and that slow readers can't use up the memory. test/flood.py checks both while it floods the built server.
