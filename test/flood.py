@@ -1,76 +1,12 @@
 #!/usr/bin/env python3
-"""Floods the built server far past its budget, and checks the real size of its folder.
-
-PROGRAM is the server, and PORT and the port after it are free. BUDGET_MB tries a larger budget.
-"""
+"""Floods the built server far past its budget, and checks the real size of its folder."""
 import contextlib
-import os
 import signal
 import socket
-import subprocess
-import threading
-import time
 
-PROGRAM, PORT = os.environ["PROGRAM"], int(os.environ["PORT"])
-BUDGET = int(os.environ.get("BUDGET_MB", 32)) << 20
-LEAST_MEMORY = BUDGET + (128 << 20)
-SYSLOG, READERS = ("127.0.0.1", PORT), ("127.0.0.1", PORT + 1)
-
-
-def start(folder, memory):
-    arguments = f"--listen 127.0.0.1:{PORT} --read-port {PORT + 1} --data {folder} --budget {BUDGET}"
-    return subprocess.Popen(
-        [PROGRAM, *arguments.split()],
-        stdout=subprocess.PIPE,
-        env={"STET_MEMORY": str(memory), "BACKUP_SENT": "none"},
-    )
-
-
-@contextlib.contextmanager
-def running(folder):
-    server = start(folder, LEAST_MEMORY)
-    try:
-        assert server.stdout.readline() and server.stdout.readline(), "the server didn't start"
-        yield server
-    finally:
-        server.kill()
-        server.wait()
-
-
-def ask(request):
-    """Returns the words of each line of the answer."""
-    with socket.create_connection(READERS, timeout=60) as connection:
-        connection.sendall(request.encode() + b"\n")
-        lines = []
-        for line in connection.makefile("rb"):
-            if line == b"end\n":
-                return lines
-            lines.append(line.decode().split())
-    raise AssertionError(f"the answer to {request} was cut short")
-
-
-def wait_until_saved(count):
-    deadline = time.monotonic() + 120
-    while (received := int(ask("status")[0][1])) != count:
-        assert time.monotonic() < deadline, f"{received} of {count} messages were saved"
-        time.sleep(0.05)
-
-
-@contextlib.contextmanager
-def within_budget(folder):
-    sizes, is_done = [], threading.Event()
-
-    def watch():
-        while not is_done.wait(0.001):
-            with contextlib.suppress(FileNotFoundError):
-                sizes.append(sum(entry.stat().st_size for entry in os.scandir(folder)))
-
-    threading.Thread(target=watch, daemon=True).start()
-    began = time.monotonic()
-    yield
-    is_done.set()
-    print(f"{folder}: {max(sizes) / BUDGET:.0%} of the budget, {time.monotonic() - began:.1f} s")
-    assert max(sizes) <= BUDGET
+from harness import (
+    BUDGET, READERS, SYSLOG, ask, least_memory, running, start, wait_until_saved, within_budget,
+)
 
 
 def check_flood(folder, count, debug_message):
@@ -200,7 +136,8 @@ def from_new_host(i):
     return b"<191>1 - %0255d - - - - x" % i
 
 
-assert start("unused", LEAST_MEMORY // 2).wait(30) == 2, "a budget too large for memory was taken"
+too_little = least_memory(BUDGET) // 2
+assert start("unused", too_little).wait(30) == 2, "a budget too large for memory was taken"
 check_crowd("crowd")
 check_flapping_link("flapping")
 check_largest_from_router("largest-router")

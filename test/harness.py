@@ -1,0 +1,74 @@
+"""Runs the built server for the scripts.
+
+PROGRAM is the server, and PORT and the port after it are free. BUDGET_MB tries a larger budget.
+"""
+import contextlib
+import os
+import socket
+import subprocess
+import threading
+import time
+
+PROGRAM, PORT = os.environ["PROGRAM"], int(os.environ["PORT"])
+BUDGET = int(os.environ.get("BUDGET_MB", 32)) << 20
+SYSLOG, READERS = ("127.0.0.1", PORT), ("127.0.0.1", PORT + 1)
+
+
+def least_memory(budget):
+    return budget + (128 << 20)
+
+
+def start(folder, memory, budget=BUDGET):
+    arguments = f"--listen 127.0.0.1:{PORT} --read-port {PORT + 1} --data {folder} --budget {budget}"
+    return subprocess.Popen(
+        [PROGRAM, *arguments.split()],
+        stdout=subprocess.PIPE,
+        env={"STET_MEMORY": str(memory), "BACKUP_SENT": "none"},
+    )
+
+
+@contextlib.contextmanager
+def running(folder, budget=BUDGET):
+    server = start(folder, least_memory(budget), budget)
+    try:
+        assert server.stdout.readline() and server.stdout.readline(), "the server didn't start"
+        yield server
+    finally:
+        server.kill()
+        server.wait()
+
+
+def ask(request):
+    """Returns the words of each line of the answer."""
+    with socket.create_connection(READERS, timeout=60) as connection:
+        connection.sendall(request.encode() + b"\n")
+        lines = []
+        for line in connection.makefile("rb"):
+            if line == b"end\n":
+                return lines
+            lines.append(line.decode().split())
+    raise AssertionError(f"the answer to {request} was cut short")
+
+
+def wait_until_saved(count):
+    deadline = time.monotonic() + 120
+    while (received := int(ask("status")[0][1])) != count:
+        assert time.monotonic() < deadline, f"{received} of {count} messages were saved"
+        time.sleep(0.05)
+
+
+@contextlib.contextmanager
+def within_budget(folder, budget=BUDGET):
+    sizes, is_done = [], threading.Event()
+
+    def watch():
+        while not is_done.wait(0.001):
+            with contextlib.suppress(FileNotFoundError):
+                sizes.append(sum(entry.stat().st_size for entry in os.scandir(folder)))
+
+    threading.Thread(target=watch, daemon=True).start()
+    began = time.monotonic()
+    yield
+    is_done.set()
+    print(f"{folder}: {max(sizes) / budget:.0%} of the budget, {time.monotonic() - began:.1f} s")
+    assert max(sizes) <= budget
