@@ -3,6 +3,7 @@
 PROGRAM is the server, and PORT and the port after it are free. BUDGET_MB tries a larger budget.
 """
 import contextlib
+import multiprocessing
 import os
 import socket
 import subprocess
@@ -12,6 +13,7 @@ import time
 PROGRAM, PORT = os.environ["PROGRAM"], int(os.environ["PORT"])
 BUDGET = int(os.environ.get("BUDGET_MB", 32)) << 20
 SYSLOG, READERS = ("127.0.0.1", PORT), ("127.0.0.1", PORT + 1)
+FIRE = b"<11>1 - gate - - - - fire"
 
 
 def least_memory(budget):
@@ -72,3 +74,31 @@ def within_budget(folder, budget=BUDGET):
     is_done.set()
     print(f"{folder}: {max(sizes) / budget:.0%} of the budget, {time.monotonic() - began:.1f} s")
     assert max(sizes) <= budget
+
+
+def send_datagrams(rate, message, count, sent, is_done):
+    with socket.socket(type=socket.SOCK_DGRAM) as device:
+        began, number = time.monotonic(), 0
+        while number < count and not is_done.wait(0.0005):
+            # After a delay it catches up a little at a time, so that it never sends a burst.
+            due = min(int((time.monotonic() - began) * rate), number + rate // 200, count)
+            for number in range(number + 1, due + 1):
+                device.sendto(message(number), SYSLOG)
+            sent.value = number
+
+
+@contextlib.contextmanager
+def datagrams(rate, message, count=None):
+    """Sends `rate` a second until the block ends, or all of `count`. Yields a counter of them."""
+    processes = multiprocessing.get_context("fork")
+    sent, is_done = processes.RawValue("q"), processes.Event()
+    arguments = rate, message, count or 900 * rate, sent, is_done
+    sender = processes.Process(target=send_datagrams, args=arguments, daemon=True)
+    sender.start()
+    try:
+        yield sent
+        if count:
+            sender.join()
+    finally:
+        is_done.set()
+        sender.join()
