@@ -16,6 +16,8 @@ pub shared port Inbox = Waiting { put, take_batch, close, has_room, has_events, 
 
 pub type Waiting { events: Deque<Event> = Deque(), bytes: Int = 0, closed: Bool = false }
   claim @bytes == @events.items().sum(event => event.message.stored_size())
+  // However many senders there are, what waits stays within its room.
+  claim @bytes <= Transport.udp.max_waiting_bytes
 
 pub fn new() -> Waiting { Waiting {} }
 
