@@ -12,7 +12,7 @@ pub table Transport | max_waiting_bytes: Int {
 
 const max_batch_bytes = 256 << 10
 
-pub shared port Inbox = Waiting { put, take_batch, close, has_room, has_events, is_closed }
+pub shared port Inbox = Waiting { offer, take_batch, close, has_events, is_closed }
 
 pub type Waiting { events: Deque<Event> = Deque(), bytes: Int = 0, closed: Bool = false }
   claim @bytes == @events.items().sum(event => event.message.stored_size())
@@ -24,14 +24,16 @@ pub fn new() -> Waiting { Waiting {} }
 const filled = tasks.Notify.new()
 const emptied = tasks.Notify.new()
 
-// This never waits or refuses, so a receiver that's canceled can't drop what it has already read.
-// Receivers call `wait_for_room` before they read more.
-pub fn Waiting.put(edit self, take event: Event) {
-  claim @events.items() == (old @events).items() + [old event]
+// Returns false if there's no room for the event.
+pub fn Waiting.offer(edit self, event: Event, transport: Transport) -> Bool {
+  claim @events.items() == (old @events).items() + if result { [event] } else { [] }
 
-  @bytes += event.message.stored_size()
+  size = event.message.stored_size()
+  if @bytes + size > transport.max_waiting_bytes { return false }
+  @bytes += size
   @events.push_back(event)
   filled.wake_all()
+  true
 }
 
 pub fn Waiting.take_batch(edit self) -> List<Event> {
@@ -56,15 +58,18 @@ pub fn Waiting.close(edit self) {
 
   @closed = true
   filled.wake_all()
+  emptied.wake_all()
 }
 
-pub fn Waiting.has_room(self, transport: Transport) -> Bool { @bytes < transport.max_waiting_bytes }
 pub fn Waiting.has_events(self) -> Bool { not @events.is_empty() }
 pub fn Waiting.is_closed(self) -> Bool { @closed }
 
-// Returns false if the task was canceled.
-pub fn wait_for_room(transport: Transport) -> Bool {
-  emptied.wait_until(() => Inbox.has_room(transport))
+// Waits for room, even if the task is canceled, so that a shutdown drops nothing that has been
+// read. It only gives up if the inbox is closed under it, when the writer has failed.
+pub fn put(event: Event, transport: Transport) {
+  _ = tasks.uncanceled(forever, () => {
+    emptied.wait_until(() => Inbox.offer(event, transport) or Inbox.is_closed())
+  })
 }
 
 // Waits for the oldest events. Returns none once the inbox is empty, and either it's closed or the

@@ -9,21 +9,22 @@ test "a receiver waits while the inbox is full, and nothing is lost or reordered
   _ = tasks.all(
     () => {
       _ = tasks.sleep(1s)
-      expect not Inbox.has_room(transport) and not Inbox.is_closed()
-      if transport is :tcp { expect Inbox.has_room(:udp) }
+      expect not Inbox.offer(event("a", :info, text), transport) and not Inbox.is_closed()
       while next_batch() is some(batch) {
         expect batch.size <= 5
         seconds.extend(batch.map(one => one.time.seconds()))
       }
     },
     () => {
-      for second in 0..count {
-        expect wait_for_room(transport)
-        Inbox.put(event("a", :info, text, second))
-      }
-
+      for second in 0..count { put(event("a", :info, text, second), transport) }
       Inbox.close()
     },
   )
   expect seconds == List.filled_by(count, second => second)
+}
+
+test "when TCP has filled its room, there's still room for a datagram" with Inbox = new() {
+  largest = event("a", :info, "x".repeat(4 << 16))
+  while Inbox.offer(largest, :tcp) {}
+  expect Inbox.offer(largest, :udp)
 }

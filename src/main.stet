@@ -2,6 +2,7 @@
 import cli
 import net
 import runtime
+import semaphore
 import serving
 import system
 import tasks
@@ -20,7 +21,7 @@ import ./writer
 const program: Literal = "syslog-receiver"
 
 // Nothing that a sender writes can end a line of an answer, or control a terminal.
-claim before Inbox.put(event) { event.message.is_printable() }
+claim before Inbox.offer(event, _) { event.message.is_printable() }
 
 data Options is cli.Cli {
   listen: net.Address,  // where devices send syslog, by UDP or TCP
@@ -67,7 +68,7 @@ fn read_config() -> Config {
 fn serve(config: Config) {
   _serving = serving.begin()
   socket = net.listen_udp(config.listen.host, config.listen.port)
-  with Inbox = inbox.new() {
+  with Inbox = inbox.new(), tcp.Turns = semaphore.Semaphore.new(1) {
     _ = tasks.all(
       () => writer.run(config.folder, config.disk_budget),
       () => {

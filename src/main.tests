@@ -579,6 +579,67 @@ test "a shutdown that can't save says so" {
   })
 }
 
+const crowd_size = 100
+
+// Together these devices send more than the inbox takes by TCP, though the network holds all that
+// each one sends. Each stops partway through its second message.
+fn send_from_crowd() {
+  for i in 0..crowd_size {
+    header = "<11>1 - own-{i} - - - -"
+    connect_to("device-{i}", 5514)
+    send("device-{i}", "{header} {"x".repeat(50_000)}\n{header} ja")
+  }
+}
+
+test "a crowd that's held back by a full disk is saved in full, and costs no datagram" {
+  with_server(() => {
+    set_disk_fault(:full)
+    send_from_crowd()
+    send("udp", "<11>1 - gate - - - - fire")
+    wait(2m)
+    set_disk_fault(:ok)
+    wait(2m)
+    expect history("gate") == ["1 fire"]
+    for i in 0..crowd_size {
+      expect history("own-{i}") == ["1 {"x".repeat(50_000)}", `1 ja\...`]
+    }
+  })
+}
+
+test "a shutdown that cuts off a crowd's messages waits for a slow disk to make room for them" {
+  with_server(() => {
+    for i in 0..crowd_size {
+      connect_to("device-{i}", 5514)
+      send("device-{i}", "<11>1 - own-{i} - - - - {"x".repeat(50_000)}")
+    }
+
+    // They're cut off after 15 seconds, and only the first save is slow.
+    set_disk_fault(:slow(10s))
+    since = checkpoint()
+    _ = tasks.all(
+      () => send_sigterm(),
+      () => {
+        _ = tasks.sleep(20s)
+        set_disk_fault(:ok)
+      },
+    )
+
+    expect since.exit_codes() == [0]
+    start([])
+    expect ask("status")[0] == "received {crowd_size}"
+  })
+}
+
+test "a shutdown that can't save ends, though senders are waiting for room" {
+  with_server(() => {
+    set_disk_fault(:full)
+    send_from_crowd()
+    since = checkpoint()
+    send_sigterm()
+    expect since.exit_codes() == [1] and since.was_logged("can't save messages")
+  })
+}
+
 test "whatever fails, what a reader saw is kept, and nothing is counted twice" {
   with_server(() => {
     send("udp", "<11>1 - a - - - - jam")

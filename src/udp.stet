@@ -2,7 +2,7 @@
 import error
 import net
 import zone { Zone }
-import ./inbox { Inbox }
+import ./inbox
 import ./message { address_text }
 import ./normalize { Arrival, max_message_size }
 
@@ -10,7 +10,7 @@ import ./normalize { Arrival, max_message_size }
 pub fn receive(socket: net.Socket, local_zone: Zone) {
   var datagram = List<u8>()
   datagram.reserve(2 * max_message_size)  // Spare capacity makes a receive faster.
-  while inbox.wait_for_room(:udp) {
+  loop {
     datagram.clear()
     match Udp.receive(socket, edit datagram, max_message_size) {
       :ok(_, peer) => accept(datagram, peer, local_zone)
@@ -43,5 +43,5 @@ pub fn receive_queued(socket: net.Socket, local_zone: Zone) {
 fn accept(datagram: [u8], peer: net.Peer, local_zone: Zone) {
   endpoint = peer.endpoint() else panic("main refuses a Unix socket")
   arrival = Arrival { sender: address_text(endpoint.address), time: Clock.now() }
-  if normalize.event_of(datagram, arrival, local_zone) is some(event) { Inbox.put(event) }
+  if normalize.event_of(datagram, arrival, local_zone) is some(event) { inbox.put(event, :udp) }
 }

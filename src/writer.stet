@@ -2,13 +2,18 @@
 import backoff
 import error
 import io
+import runtime
 import server/rules
 import ./budget { Budget }
 import ./inbox { Inbox }
 import ./message { Event }
 import ./state { database, Room, State }
+import ./tcp
 
 const bytes_per_shrink = 256 << 10
+
+// However the writer ends, no receiver is left waiting for it to make room.
+unique type Running {} cleanup Inbox.close()
 
 // Runs until the inbox is closed and empty. `folder` is the store's.
 pub fn run(folder: Path, disk_budget: Budget) {
@@ -22,6 +27,7 @@ pub fn run(folder: Path, disk_budget: Budget) {
   // Each batch that leaves the inbox is saved.
   claim after inbox.next_batch() returned some(batch) { save(batch: batch) called }
 
+  _running = Running {}
   room = budget.room_in(disk_budget)
   keep_trying(() => shrink_in_steps(room))  // The budget may be smaller than at the last start.
   loop {
@@ -63,7 +69,7 @@ fn limit_journal(folder: Path, max_size: Size) {
 fn keep_trying(attempt: fn() fails error.Error | io.Error) {
   var retries = backoff.Backoff.new(max_attempts: Int.max_value(), max_delay: 5s)
   loop {
-    is_last_try = Inbox.is_closed()
+    is_last_try = Inbox.is_closed() or is_shutdown_overdue()
     attempt() catch e {
       Log.line("can't save messages: {e}")
       if is_last_try or not retries.wait() { fail e }
@@ -72,4 +78,9 @@ fn keep_trying(attempt: fn() fails error.Error | io.Error) {
 
     return
   }
+}
+
+// Receivers that are waiting for room keep the inbox open, however long the disk fails.
+fn is_shutdown_overdue() -> Bool {
+  runtime.read(:since_sigterm_ms) is some(ms) and Duration.from_ms(ms) > tcp.options.drain_timeout
 }
