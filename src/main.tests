@@ -4,8 +4,8 @@ import tasks
 import time
 import zone
 import server/scenarios {
-  checkpoint, close, connect_to, move_clock, power_loss, run_command, send_sigterm, set_disk_fault,
-  wait, start, udp_connect_to, write_bytes, write_bytes_until,
+  becomes_true, checkpoint, close, connect_to, move_clock, power_loss, run_command, send_sigterm,
+  set_disk_fault, wait, start, udp_connect_to, write_bytes, write_bytes_until,
 }
 import ./asking { ask }
 import ./model { Host, Model, Sent }
@@ -637,6 +637,36 @@ test "a shutdown that can't save ends, though senders are waiting for room" {
     since = checkpoint()
     send_sigterm()
     expect since.exit_codes() == [1] and since.was_logged("can't save messages")
+  })
+}
+
+// The simulated network takes about 40 of these a second.
+fn send_large_datagrams(count: Int) {
+  datagram = "<15>1 - noisy - - - - {"x".repeat(60_000)}"
+  for _ in 0..count { _ = write_bytes("udp", datagram, 0s) }
+}
+
+test "however many datagrams are waiting, TCP is served during their flood and at a shutdown" {
+  (budget, waiting) = each(("32M", 100), ("32M", 600), ("16G", 1_000))
+  with_server("--budget {budget}", () => {
+    set_disk_fault(:full)
+    send_large_datagrams(waiting)
+    set_disk_fault(:slow(250ms))  // That saves about half as many as the flood brings.
+    _ = tasks.all(
+      () => {
+        send("tcp", "<11>1 - gate - - - - fire\n")
+        expect becomes_true(15s, () => history("gate") == ["1 fire"])
+        send("tcp", "<11>1 - gate - - - - fire\n")
+        send_sigterm()
+      },
+      () => {
+        send_large_datagrams(1_000)
+        set_disk_fault(:ok)
+      },
+    )
+
+    start([])
+    expect history("gate") == ["2 fire"]
   })
 }
 
