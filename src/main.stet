@@ -21,7 +21,7 @@ import ./writer
 const program: Literal = "syslog-receiver"
 
 // Nothing that a sender writes can end a line of an answer, or control a terminal.
-claim before Inbox.offer(event, _) { event.message.is_printable() }
+claim before Inbox.offer(event, _, _) { event.message.is_printable() }
 
 data Options is cli.Cli {
   listen: net.Address,  // where devices send syslog, by UDP or TCP
