@@ -646,6 +646,16 @@ fn send_large_datagrams(count: Int) {
   for _ in 0..count { _ = write_bytes("udp", datagram, 0s) }
 }
 
+test "a larger budget has room for the datagrams of a longer stop" {
+  with_server("--budget 4G", () => {
+    set_disk_fault(:full)
+    send_large_datagrams(1_000)
+    set_disk_fault(:ok)
+    wait(30s)
+    expect ask("count host") == ["count noisy 1 1000 0"]
+  })
+}
+
 test "however many datagrams are waiting, TCP is served during their flood and at a shutdown" {
   (budget, waiting) = each(("32M", 100), ("32M", 600), ("16G", 1_000))
   with_server("--budget {budget}", () => {
