@@ -29,6 +29,15 @@ pub fn max_journal_size(budget: Budget) -> Size {
   budget / 5 * 2
 }
 
+// The most bytes of datagrams that may wait to be saved.
+pub fn datagram_room(budget: Budget) -> Size {
+  // Nothing is saved while the journal is rewritten, which takes longer for a larger one. At any
+  // budget there's room for what arrives meanwhile, at up to a quarter of the rewrite's speed.
+  claim 4 * result >= max_journal_size(budget)
+
+  32 << 20
+}
+
 // The store holds its rows in memory too, and refuses even an error once memory is short. This
 // allows for rows at twice their stored size, an older snapshot of them, and a full inbox.
 pub fn memory_needed(budget: Budget) -> Int { budget + (128 << 20) }

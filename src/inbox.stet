@@ -11,7 +11,6 @@ import ./message { Event }
 pub type Transport = tcp | udp
 
 const share_of_line = 4 << 20
-const datagram_room = 32 << 20
 
 // While datagrams are in the overflow, TCP gives way to them, but it's never shut out.
 const least_tcp_share = share_of_line / 16
@@ -31,6 +30,7 @@ spec fn bytes_by(entries: [Entry], transport: Transport) -> Int {
 }
 
 pub type Waiting {
+  datagram_room: Size,
   line: Deque<Entry> = Deque(),
   overflow: Deque<Box<Event>> = Deque(),  // boxed, since a Deque keeps the most that it has held
   tcp_bytes: Int = 0,
@@ -42,11 +42,11 @@ pub type Waiting {
   claim @udp_bytes == bytes_by(@line.items(), :udp)
   claim @overflow_bytes == @overflow.items().sum(event => event.message.stored_size())
   // However many senders there are, what waits stays within its room.
-  claim @tcp_bytes <= share_of_line and @udp_bytes + @overflow_bytes <= datagram_room
+  claim @tcp_bytes <= share_of_line and @udp_bytes + @overflow_bytes <= @datagram_room
   // Messages keep the order that they came in, until datagrams have filled their share.
   claim @overflow.is_empty() or @udp_bytes >= share_of_line
 
-pub fn new() -> Waiting { Waiting {} }
+pub fn new(datagram_room: Size) -> Waiting { Waiting { datagram_room } }
 
 spec fn Waiting.in_line(self) -> [Event] { @line.items().map(entry => entry.event) }
 spec fn Waiting.in_overflow(self) -> [Event] { @overflow.items().map(event => event.value) }
@@ -69,7 +69,7 @@ pub fn Waiting.offer(edit self, event: Event, transport: Transport, is_stopping:
 
   // Only other datagrams can take a datagram's room.
   claim if transport is :udp {
-    result == (old @udp_bytes + old @overflow_bytes + event.message.stored_size() <= datagram_room)
+    result == (old @udp_bytes + old @overflow_bytes + event.message.stored_size() <= @datagram_room)
   }
 
   // No number of datagrams shuts TCP out.
@@ -83,7 +83,7 @@ pub fn Waiting.offer(edit self, event: Event, transport: Transport, is_stopping:
     if gives_way or @tcp_bytes + size > share_of_line { return false }
     @tcp_bytes += size
     @line.push_back(Entry { event, transport })
-  } else if @udp_bytes + @overflow_bytes + size > datagram_room {
+  } else if @udp_bytes + @overflow_bytes + size > @datagram_room {
     return false
   } else if @udp_bytes < share_of_line {
     @udp_bytes += size

@@ -1,7 +1,9 @@
 import ./samples { event }
 
+const datagram_room = 32 << 20
+
 test "a receiver waits while the inbox is full, and nothing is lost or reordered"
-    with Inbox = new() {
+    with Inbox = new(datagram_room) {
   transport = each(Transport.all)
   text = "x".repeat(60_000)
   count = 2 * (if transport is :tcp { share_of_line } else { datagram_room }) / text.size
@@ -23,7 +25,8 @@ test "a receiver waits while the inbox is full, and nothing is lost or reordered
   expect seconds == List.filled_by(count, second => second)
 }
 
-test "when TCP has filled its room, there's still room for a datagram" with Inbox = new() {
+test "when TCP has filled its room, there's still room for a datagram"
+    with Inbox = new(datagram_room) {
   largest = event("a", :info, "x".repeat(4 << 16))
   while Inbox.offer(largest, :tcp, false) {}
   expect Inbox.offer(largest, :udp, false)
@@ -34,7 +37,7 @@ test "when TCP has filled its room, there's still room for a datagram" with Inbo
 fn compete(udp_percent: Int, is_stopping: Bool = false) -> (Int, Int) {
   by_tcp = event("tcp", :debug, "x".repeat(2_430))
   by_udp = event("udp", :error, "x".repeat(2_430))
-  var waiting = new(), saved_by_tcp = 0, dropped = 0
+  var waiting = new(datagram_room), saved_by_tcp = 0, dropped = 0
   for _ in 0..1_000 {
     while waiting.offer(by_tcp, :tcp, is_stopping) {}
     for _ in 0..udp_percent {

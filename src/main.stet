@@ -68,7 +68,8 @@ fn read_config() -> Config {
 fn serve(config: Config) {
   _serving = serving.begin()
   socket = net.listen_udp(config.listen.host, config.listen.port)
-  with Inbox = inbox.new(), tcp.Turns = semaphore.Semaphore.new(1) {
+  with Inbox = inbox.new(budget.datagram_room(config.disk_budget)),
+      tcp.Turns = semaphore.Semaphore.new(1) {
     _ = tasks.all(
       () => writer.run(config.folder, config.disk_budget),
       () => {
