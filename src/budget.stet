@@ -35,7 +35,7 @@ pub fn datagram_room(budget: Budget) -> Size {
   // budget there's room for what arrives meanwhile, at up to a quarter of the rewrite's speed.
   claim 4 * result >= max_journal_size(budget)
 
-  32 << 20
+  max(32 << 20, budget / 8)
 }
 
 // The store holds its rows in memory too, and refuses even an error once memory is short. This
