@@ -89,7 +89,6 @@ fn serve_senders(socket: net.Socket, config: Config) {
     () => udp.receive(socket, config.local_zone),
     () => serve_tcp(config.listen, config.local_zone),
   )
-  udp.receive_queued(socket, config.local_zone)
 }
 
 fn serve_tcp(address: net.Address, local_zone: Zone) {
