@@ -229,6 +229,37 @@ test "a message is dated on arrival while its router's clock isn't set" {
   })
 }
 
+test "a rebooted router is found by a search for recent messages, though it says UTC or GMT" {
+  with_server("--zone Europe/Berlin", () => {
+    restart = "%SYS-5-RESTART: System restarted"
+    move_clock(moment("2027-01-07T12:00:00Z") - Clock.now())
+    first = time.format(Clock.now())
+    send("udp", "<189>1: rtr1: *Mar  1 00:00:41.123 UTC: {restart}")
+
+    // TCP isn't read at once, so a message with no timestamp goes along to show when it arrived.
+    move_clock(moment("2027-01-07T12:01:00Z") - Clock.now())
+    send("tcp", "<189>2: rtr1: *Dec 31 1993 00:01:41 GMT: {restart}\n<15>1 - witness - - - -\n")
+    last = ask("history witness")[0].split(' ').list()[1]
+    expect ask("search since=15m severity=notice")
+      == ["run rtr1 {first} {last} 2 notice local7 127.0.0.1 %SYS-5-RESTART - - - System restarted"]
+  })
+}
+
+test "a time in UTC stands if it has no *, or is from the December just ended" {
+  with_server("--zone Europe/Berlin", () => {
+    move_clock(moment("2027-01-07T12:00:00Z") - Clock.now())
+    send("udp", "<189>1: rtr2: *Dec 31 23:59:58 UTC: %SYS-5-CONFIG_I: Configured")
+    send("udp", "<189>1: rtr3: .Jan  5 09:00:00 UTC: %SYS-5-CONFIG_I: Configured")
+    send("udp", "<189>1: rtr4: Mar  1 00:00:41 UTC: %SYS-5-CONFIG_I: Configured")
+    rest = "1 notice local7 127.0.0.1 %SYS-5-CONFIG_I - - - Configured"
+    expect ask("search") == [
+      "run rtr4 2026-03-01T00:00:41.000Z 2026-03-01T00:00:41.000Z {rest}",
+      "run rtr2 2026-12-31T23:59:58.000Z 2026-12-31T23:59:58.000Z {rest}",
+      "run rtr3 2027-01-05T09:00:00.000Z 2027-01-05T09:00:00.000Z {rest}",
+    ]
+  })
+}
+
 test "TCP takes both framings, and its messages fold with those from UDP" {
   with_server(() => {
     send("tcp", "<11>1 - a - - - - jam\r\n21 <11>1 - a - ")
