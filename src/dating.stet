@@ -57,10 +57,11 @@ pub spec fn year_just_ended(now: Moment, local_zone: Zone) -> Int? {
   if today.month == 1 and today.year > 1 { today.year - 1 } else { none }
 }
 
-// The moment that a stamp with no year stands for, if it says UTC and the inferred year has its
-// day.
+// The moment that a stamp with no year stands for, if it says UTC, isn't dated on arrival, and the
+// inferred year has its day.
 pub spec fn Stamp.utc_moment(self, local_zone: Zone, now: Moment) -> Moment? {
   if @year is not none or @zone_name is not :utc { return none }
+  if @is_dated_on_arrival(local_zone, now) { return none }
   year = infer_year(@month, local_zone.to_local(now).date)
   (try time.Date.of(year, @month, @day)).at(@time)
 }
@@ -70,12 +71,11 @@ spec fn Stamp.full_year(self, local_zone: Zone, now: Moment) -> Int {
   @year else infer_year(@month, local_zone.to_local(now).date)
 }
 
-// Whether the stamp is a real day from a clock that isn't set, and neither the rule for UTC nor the
-// one for December covers it.
+// Whether the stamp is a real day from a clock that isn't set, and the rule for December doesn't
+// cover it.
 pub spec fn Stamp.is_dated_on_arrival(self, local_zone: Zone, now: Moment) -> Bool {
   @is_clock_unset
     and time.Date.of(@full_year(local_zone, now), @month, @day) is not none
-    and @zone_name is not :utc
     and (@year is not none or @month != 12 or local_zone.to_local(now).date.month != 1)
 }
 

@@ -44,7 +44,7 @@ pub fn event_of(frame: [u8], arrival: Arrival, local_zone: Zone) -> Event? {
     }
   }
 
-  // A time that says UTC isn't shifted, whatever the local zone is.
+  // A time that says UTC isn't shifted, whatever the local zone is, unless it's dated on arrival.
   claim every size in 0..=5 {
     if is_priority(frame, size)
         and rfc3164.usual_stamp(without_line_endings(frame[size..])) is some(stamp)
@@ -53,7 +53,7 @@ pub fn event_of(frame: [u8], arrival: Arrival, local_zone: Zone) -> Event? {
     }
   }
 
-  // Apart from those two, a message from a clock that isn't set is dated on arrival.
+  // Apart from December's, a message from a clock that isn't set is dated on arrival, in any zone.
   claim every size in 0..=5 {
     if is_priority(frame, size)
         and rfc3164.usual_stamp(without_line_endings(frame[size..])) is some(stamp)

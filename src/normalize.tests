@@ -159,10 +159,16 @@ const layouts = [
   "*%b %e %Y %T", "%Y *%b %e %T",
 ]
 
-// The time that a message is filed under, if its timestamp doesn't say UTC.
-fn expected_time(layout: Str, sent: Moment, arrived: Moment, local_zone: Zone) -> Moment {
+// The time that a message is filed under, if it has what the clocks of `stated_zone` showed.
+fn expected_time(
+  layout: Str,
+  sent: Moment,
+  stated_zone: Zone,
+  arrived: Moment,
+  local_zone: Zone,
+) -> Moment {
   is_december_rule = not layout.contains("%Y")
-    and local_zone.format("%b", sent) == "Dec"
+    and stated_zone.format("%b", sent) == "Dec"
     and local_zone.format("%b", arrived) == "Jan"
   if layout.has('*') and not is_december_rule { arrived } else { sent }
 }
@@ -177,7 +183,7 @@ test "behind any header, and in any layout, a message gets its own time back unl
     for layout in layouts {
       frame = "<187>{header}{zone.format(layout, sent)}: %LINK-3-UPDOWN: down"
       event = event_of(frame, arrival, Zone.new_utc()) else panic("the frame is empty")
-      expect event.time == expected_time(layout, sent, arrival.time, Zone.new_utc())
+      expect event.time == expected_time(layout, sent, Zone.new_utc(), arrival.time, Zone.new_utc())
       expect event.message.host == host and event.message.message_id == ""
       expect event.message.app == "%LINK-3-UPDOWN" and event.message.text == "down"
     }
@@ -217,14 +223,15 @@ test "a time with a zone's name comes out the same as its new-style twin, in any
       layout = sim.one_of(layouts)
       (ending, app) = sim.one_of([("link down", "-"), ("ospf: link down", "ospf")])
       in_utc = "<187>{header}{zone.format(layout, sent)} {sim.one_of(["UTC", "GMT"])}: {ending}"
+      filed = expected_time(layout, sent, Zone.new_utc(), arrival.time, local_zone)
       expect event_of(in_utc, arrival, local_zone)
-        == read("<187>1 {sent} {host} {app} - - - link down")
+        == read("<187>1 {filed} {host} {app} - - - link down")
 
       if header.is_empty() { continue }
       name = sim.one_of(["PT", "CET", "UTCX", "EASTERN"])
       local = "<187>{header}{local_zone.format(layout, sent)} {name}: {ending}"
       event = event_of(local, arrival, local_zone) else panic("the frame is empty")
-      expected = expected_time(layout, sent, arrival.time, local_zone)
+      expected = expected_time(layout, sent, local_zone, arrival.time, local_zone)
       expect local_zone.to_local(event.time) == local_zone.to_local(expected)
       expect event.message
         == read("<187>1 - {host} {app} - - [clock zone=\"{name}\"] link down").message
@@ -324,10 +331,12 @@ test "a * before the month dates a message on arrival, whatever time it gives" {
   for rule in zone_rules { expect dated(stamp, now, rule) == "2027-01-06 12:00:00" }
 }
 
-test "with a * too, a time that says UTC or GMT keeps that day and time" {
+test "a * outranks UTC or GMT, but December in January stays, and is in UTC" {
   name = each("UTC", "GMT")
-  expect dated("*Mar  1 00:00:41 {name}:", now, berlin) == "2026-03-01 00:00:41"
-  expect dated("7: *Mar  1 1993 00:00:41 {name}:", now, berlin) == "1993-03-01 00:00:41"
+  expect dated("*Mar  1 00:00:41 {name}:", now, berlin) == "2027-01-06 12:00:00"
+  expect dated("7: *Mar  1 1993 00:00:41 {name}:", now, berlin) == "2027-01-06 12:00:00"
+  expect dated("*Dec 31 2026 23:59:58 {name}:", now, berlin) == "2027-01-06 12:00:00"
+  expect dated("*Dec 31 23:59:58 {name}:", now, berlin) == "2026-12-31 23:59:58"
 
   // After a colon, the word is the app.
   expect dated("*Mar  1 00:00:41: {name}:", now, berlin) == "2027-01-06 12:00:00"
