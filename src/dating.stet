@@ -107,9 +107,9 @@ pub fn Stamp.moment(self, local_zone: Zone, now: Moment) -> Moment? {
     try infer_date(@month, @day, local_zone.to_local(now).date)
   }
 
-  // The rules for UTC and for December hold even if the clock isn't set (NOTES.md, 8 and 3).
-  if @zone_name is :utc { return date.at(@time) }
+  // The rule for December holds even if the clock isn't set (NOTES.md, 3).
   if @is_clock_unset and not @is_in_december_just_ended(local_zone, now) { return now }
+  if @zone_name is :utc { return date.at(@time) }
   moment_of(zone.LocalTime { date, time: @time }, local_zone, now)
 }
 
