@@ -1,22 +1,11 @@
 #!/usr/bin/env python3
 """Has many senders compete for the built server, with the least memory that it allows."""
-import contextlib
 import resource
-import socket
 import time
 
-from harness import FIRE, SYSLOG, ask, datagrams, running, wait_until_saved
+from harness import FIRE, MOST_DEVICES, ask, connected, datagrams, running, wait_until_saved
 
-MOST_DEVICES = 576  # at the smallest budget
 LARGEST = b"<15>".ljust(65_536, b"\xfb")  # It takes four times that once it's escaped.
-
-
-@contextlib.contextmanager
-def connected(count):
-    with contextlib.ExitStack() as stack:
-        devices = [stack.enter_context(socket.create_connection(SYSLOG, 60)) for _ in range(count)]
-        time.sleep(1)
-        yield devices
 
 
 def check_burst(folder, device_count, line, count):

@@ -3,7 +3,7 @@
 import socket
 import time
 
-from harness import FIRE, SYSLOG, ask, datagrams, running
+from harness import FIRE, MOST_DEVICES, SYSLOG, ask, connected, datagrams, running
 
 
 def debug_message(j):
@@ -33,4 +33,20 @@ def check_errors_by_tcp(folder):
         assert ask("count host host=gate") == ["count gate 1 20 0".split()]
 
 
+def check_most_memory(folder):
+    """The smallest datagrams fill the inbox, while every connection holds the largest message."""
+    with running(folder) as server:
+        with connected(MOST_DEVICES) as devices:
+            for device in devices:
+                device.sendall(b"<11>1 - gate - - - - ".ljust(65_536, b"x"))
+            with datagrams(100_000, lambda j: b"<15>1 - %x a b c [] d" % j, count=800_000):
+                pass
+        server.terminate()
+        assert server.wait(60) == 0
+
+    with running(folder):
+        assert ask("count host host=gate")[-1] == f"count gate 1 {MOST_DEVICES} 0".split()
+
+
 check_errors_by_tcp("errors")
+check_most_memory("memory")

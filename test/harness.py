@@ -13,6 +13,7 @@ import time
 PROGRAM, PORT = os.environ["PROGRAM"], int(os.environ["PORT"])
 BUDGET = int(os.environ.get("BUDGET_MB", 32)) << 20
 SYSLOG, READERS = ("127.0.0.1", PORT), ("127.0.0.1", PORT + 1)
+MOST_DEVICES = 576  # that fit in the smallest budget's least memory
 FIRE = b"<11>1 - gate - - - - fire"
 
 
@@ -74,6 +75,14 @@ def within_budget(folder, budget=BUDGET):
     is_done.set()
     print(f"{folder}: {max(sizes) / budget:.0%} of the budget, {time.monotonic() - began:.1f} s")
     assert max(sizes) <= budget
+
+
+@contextlib.contextmanager
+def connected(count):
+    with contextlib.ExitStack() as stack:
+        devices = [stack.enter_context(socket.create_connection(SYSLOG, 60)) for _ in range(count)]
+        time.sleep(1)
+        yield devices
 
 
 def send_datagrams(rate, message, count, sent, is_done):
