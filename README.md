@@ -46,11 +46,20 @@ A router that has just rebooted puts a `*` before the month until its clock has 
 
     <189>1: rtr1: *Mar  1 00:00:41.123: %SYS-5-RESTART: System restarted
 
-Such a message gets its time of arrival, so `search since=15m` finds it. The device's own time and the `*` are dropped, and the rest is read as usual. A `.` there means that the clock was set and has only lost its time server, so that time is believed.
+Such a message gets its time of arrival, so `search since=15m` finds it. That goes for one that says `UTC:` or `GMT:` too. The device's own time, that name and the `*` are dropped, and the rest is read as usual. A `.` there means that the clock was set and has only lost its time server, so that time is believed.
 
-In two cases the device's time stands, even with a `*`:
-- It says UTC or GMT, as in `*Mar  1 00:00:41.123 UTC:`.
-- It's in December, has no year, and arrives in January. It's then in the year just ended.
+In one case the device's time stands, even with a `*`: it's in December, has no year, and arrives in January. It's then in the year just ended, and in UTC if it says so.
+
+## Bursts and floods
+When messages come faster than they can be saved, TCP senders are slowed. Datagrams can't be slowed, so they go first, and have room of their own to wait in: an eighth of the budget, and at least 32 MiB. Each takes its own size and about 200 bytes more. Even in a flood of them, TCP keeps about a seventeenth of the saving.
+
+Datagrams can still be lost, errors included, and then they're counted nowhere:
+- **When that room is full.** They have kept coming faster than they can be saved, or saving has stopped for too long. It stops while the disk is full or failing, and while the journal is rewritten, which took one or two seconds for each GiB of the budget where it was measured. Beside a TCP backlog, about 94% of the rate of saving is enough to fill it in the end, and half of it during a shutdown.
+- **When the system's buffer for the socket overflows** before the server can read it, in a very sharp burst or on an overloaded machine. The server asks for 1 MiB, and on Linux gets less unless `net.core.rmem_max` is at least 1048576.
+- **While the server isn't running,** or is still opening its folder. A crash also loses whatever was waiting.
+- **In the network,** before they arrive.
+
+A clean shutdown saves all that's waiting, so allow it time. After a flood that took about 20 seconds for each GiB of the budget. What TCP senders have sent and it hasn't read within 15 seconds is lost.
 
 ## Reading
 A request is one line. Its answer is some lines and then `end`, or else one line that begins with `error`. If the connection closes before either, the answer is incomplete, so ask again.
@@ -107,7 +116,7 @@ The input can't settle these:
 ## What's proved, and what's tested
 The proofs take the libraries' word for the store's tables and for time zones. They're about calls that return, and about a folder that only this server has written.
 
-Nothing proves that a message which was sent gets saved, or that the server stays within its memory. A message that's lost before it's saved is in no count. REVIEWS.md has two ways in which a burst from many TCP senders loses some.
+Nothing proves that a message which was sent gets saved, or that the server stays within its memory. A message that's lost before it's saved is in no count.
 
 **Folding**
 - A message folds if, and only if, it's identical to its host's previous one, isn't truncated, and that one's run is still stored. That adds one to the run's count and leaves it with the earliest and latest times. Any other message begins a run, and no other run changes. That a router's counters are dropped first, so that its repeats are identical, is only tested.
@@ -117,14 +126,19 @@ Nothing proves that a message which was sent gets saved, or that the server stay
 - The runs fit their room, going by their computed sizes, and the last run to go wouldn't have fitted. That room is never less than their share of the budget. That shrinking gets all the way down to that share is only tested.
 - A discarded run's count and times join the tally for its own host, day and severity. When the tallies fill their room, those that were added to longest ago join their severity's `unattributed` total, and no more of them than have to.
 
+**Waiting to be saved**, going by the messages' computed sizes
+- No more than 4 MiB of TCP's messages are ever waiting, and the datagrams stay within their room. The room that's worked out from any budget is at least a quarter of the journal's limit. That the server uses that figure, and that it's enough to outlast a rewrite, are only tested.
+- A datagram that has been read is let in if, and only if, it fits beside the other datagrams, whatever has come by TCP. A TCP message of up to 1 MiB, which is more than any takes, is let in whenever no other is waiting, however many datagrams are. Each one's share of the saving, and how soon it's read, are only tested.
+- Waiting messages are taken for saving once each. They keep their order, except that one by TCP may pass datagrams that have at least 4 MiB of other datagrams ahead of them.
+
 **Counting**
 - After every change, the counts of the runs and of the discards add up to the number of messages saved. No count moves to another severity, or to another host's or day's tally.
-- Messages that are waiting in memory are taken for saving once each, and in order. However often a save is tried, its messages are counted at most once. That the save goes through is only tested.
+- However often a save is tried, its messages are counted at most once. That the save goes through is only tested.
 
 **Dating**
 - A message that begins as `<34>Dec 31 23:59:58 ` does, with any priority or none, and that arrives in January in the zone, is dated to that day and time in the year just ended. That's in UTC if the next word is `UTC:` or `GMT:`, and otherwise in the zone. (If the zone's clocks skipped that time, it's only proved to be within eight days.)
 - One that begins as `<34>Jan  6 09:00:00 UTC: ` does, in any month and with `GMT:` too, is dated to exactly that day and time in UTC, in the inferred year, whatever the zone is. That year has to have such a day.
-- Both of those hold with a `*` before the month too. Any other message that begins as `<34>*Mar  1 00:00:41 ` does gets its time of arrival, if the inferred year has that day. What follows its priority is otherwise read just as it would be without the `*`.
+- The first of those holds with a `*` before the month too. Any other message that begins as `<34>*Mar  1 00:00:41 ` does gets its time of arrival, even with `UTC:` or `GMT:` next, if the inferred year has that day. What follows its priority is otherwise read just as it would be without the `*`.
 - The year that's inferred for any month puts it no later than next month, and no more than ten months back.
 - An old-style timestamp with no `*` stands for its own day and time, in the year that it gives or the inferred one, with the same allowance for a skipped time. That's for the years 1 to 9998.
 - Only the first three of these go all the way from a message's bytes to its time. For any other message, reading its timestamp and filing it under that time are only tested. That includes a plain `Jan  6 09:00:00`, any time behind a router's header, and all RFC 5424 times. Passing on the clock and `--zone`, and choosing within an hour that the clocks repeat, are only tested too.
@@ -147,4 +161,5 @@ These are only tested:
 - Crashes, power failures, a full disk, shutdown and concurrent senders, in simulation.
 - That a row takes no more of the disk than its computed size. A run's is proved to count all of its texts, but the store's own bytes are only measured (src/budget.tests).
 - The folder's real size, and that slow readers can't use up the memory. test/flood.py checks both while it floods the built server.
+- That crowds and floods can't use up the memory, that a TCP backlog costs no datagrams, and that a flood doesn't shut out TCP. test/bursts.py and test/datagram_flood.py check those on the built server. slow/large_budget.py, which is run by hand, checks that a rewrite at `4G` loses no datagram.
 - That heavy or stalled searches and counts leave time and memory for the senders and the other readers. test/search.py checks that on the built server.

@@ -39,7 +39,7 @@ pub fn datagram_room(budget: Budget) -> Size {
 }
 
 // The store holds its rows in memory too, and refuses even an error once memory is short. This
-// allows for rows at twice their stored size, an older snapshot of them, and a full inbox.
+// allows for rows at twice their stored size, a full inbox, and what the connections hold.
 pub fn memory_needed(budget: Budget) -> Int { budget + (128 << 20) }
 
 // The store begins to refuse messages at three quarters of the limit, so this leaves time to act.
