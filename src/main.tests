@@ -737,3 +737,78 @@ test "a bad setting stops the server from starting" {
     expect run_command("{arguments} --budget 1M").exit_code == 2
   })
 }
+
+test "a sender's own note of repeats is an ordinary message" {
+  with_server(() => {
+    send("udp", "<11>1 2027-01-05T08:00:00Z gate - - - - fire")
+    send("udp", "<11>2027-01-05T08:00:30Z gate last message repeated 5 times")
+    send("udp", "<11>1 2027-01-05T08:01:00Z gate - - - - fire")
+    expect ask("count host") == ["count gate 3 3 0"]
+  })
+}
+
+test "the last of a repeated time or severity counts, and only a search takes quotes" {
+  with_server(() => {
+    send("udp", "<11>1 2027-01-05T08:00:00Z gate - - - - fire")
+    send("udp", "<15>1 2027-01-05T09:00:00Z gate - - - - hello")
+    fire = "2027-01-05T08:00:00.000Z 2027-01-05T08:00:00.000Z 1 error user 127.0.0.1 - - - - fire"
+    hello = "2027-01-05T09:00:00.000Z 2027-01-05T09:00:00.000Z 1 debug user 127.0.0.1 - - - - hello"
+    expect ask("history gate severity=debug severity=error") == ["run {fire}"]
+    expect ask(`search severity="error"`) == ["run gate {fire}"]
+    expect ask("search since=2027-01-06T00:00:00Z since=2027-01-05T08:30:00Z")
+      == ["run gate {hello}"]
+    expect write_bytes("reader", "history gate severity=\"error\"\n", 1s).bytes()
+      == "error the severities are emergency, alert, critical, error, warning, notice, info and debug\n"
+  })
+}
+
+test "a message whose time has no zone is kept whole, under its sender and its time of arrival" {
+  with_server(() => {
+    at = send_at("12:00:00", "udp", "<11>1 2027-01-05T08:00:00 gate - - - - fire")
+    expect ask("hosts") == ["host 127.0.0.1"]
+    expect ask("search") == [
+      "run 127.0.0.1 {at} {at} 1 error user 127.0.0.1 - - - - 1 2027-01-05T08:00:00 gate - - - - fire",
+    ]
+  })
+}
+
+test "TCP messages with no length and no ending are joined, and a zero byte ends a line" {
+  with_server(() => {
+    send("tcp", "<15>1 2027-01-05T08:00:00Z gate - - - - hello")
+    fire = "<11>1 2027-01-05T08:00:01Z gate - - - - fire"
+    send("tcp", "{fire}\0<11>1 2027-01-05T08:00:02Z gate - - - - smoke\n")
+    expect ask("history gate") == [
+      "run 2027-01-05T08:00:00.000Z 2027-01-05T08:00:00.000Z 1 debug user 127.0.0.1 - - - - hello<11>1 2027-01-05T08:00:01Z gate - - - - fire",
+      "run 2027-01-05T08:00:02.000Z 2027-01-05T08:00:02.000Z 1 error user 127.0.0.1 - - - - smoke",
+    ]
+  })
+}
+
+test "a word after `status` closes the connection, but a count's `last` leaves it open" {
+  with_server(() => {
+    closed = write_bytes("first", "status now\nhosts\n", 1s)
+    expect closed.bytes() == "error unknown command\n" and closed.is_closed()
+
+    open = write_bytes("second", "count host last=1\nhosts\n", 1s)
+    expect open.bytes() == "error last=N is for a search, once, with N from 1 to 1000000\nend\n"
+    expect not open.is_closed()
+  })
+}
+
+test "a 65th reader gets no answer, until one of the 64 has left" {
+  with_server(() => {
+    for i in 0..64 {
+      expect write_bytes("reader-{i}", "hosts\n", 1s).bytes() == "end\n"
+    }
+
+    refused = write_bytes("extra", "hosts\n", 10s)
+    expect refused.is_closed() and refused.bytes().is_empty()
+    for i in 0..64 {
+      expect write_bytes("reader-{i}", "hosts\n", 1s).bytes() == "end\n"
+    }
+
+    close("reader-0")
+    wait(200ms)
+    expect ask("hosts").is_empty()
+  })
+}
