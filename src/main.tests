@@ -10,30 +10,9 @@ import server/scenarios {
 import ./asking { ask }
 import ./model { Host, Model, Sent }
 import ./samples { moment }
+import ./scenes/running { arguments, history, send, send_and_close, with_server }
 
 with scenarios
-
-const arguments = "--listen 127.0.0.1:5514 --read-port 8090 --data data"
-
-fn with_server(more_arguments: Str = "", scenario: fn()) {
-  line = "{arguments} {more_arguments}"
-  scenarios.run(main, settings: line.words().list(), () => {
-    udp_connect_to("udp", 5514)
-    connect_to("tcp", 5514)
-    scenario()
-  })
-}
-
-// Sends syslog, which never gets a reply.
-fn send(device: Str, bytes: [u8]) { expect write_bytes(device, bytes, 200ms).bytes().is_empty() }
-
-// Returns each run's count and text.
-fn history(query: Str) -> List<Text> {
-  ask("history {query}").map(line => {
-    words = line.split(' ').list()
-    "{words[3]} {words[11..].join(" ")}"
-  })
-}
 
 test "both styles fold into one run, which spans New Year in the given zone" {
   with_server("--zone Europe/Berlin", () => {
@@ -527,12 +506,6 @@ fn send_drawn(sent: Sent, edit rng: random.Rng) {
     1 => send_and_close("{line}\n")
     else => send_and_close("{line.size} {line}")
   }
-}
-
-fn send_and_close(bytes: [u8]) {
-  send("tcp", bytes)
-  close("tcp")
-  wait(200ms)
 }
 
 test "a run survives a power failure, and goes on" {
