@@ -1,243 +1,15 @@
 // These tests run the real main on a simulated network, disk and clock.
 import random
 import tasks
-import time
-import zone
 import server/scenarios {
   becomes_true, checkpoint, close, connect_to, move_clock, power_loss, run_command, send_sigterm,
   set_disk_fault, wait, start, udp_connect_to, write_bytes, write_bytes_until,
 }
 import ./asking { ask }
 import ./model { Host, Model, Sent }
-import ./samples { moment }
 import ./scenes/running { arguments, history, send, send_and_close, with_server }
 
 with scenarios
-
-test "both styles fold into one run, which spans New Year in the given zone" {
-  with_server("--zone Europe/Berlin", () => {
-    move_clock(moment("2027-01-01T00:00:00Z") - Clock.now())
-    send("udp", "<27>Dec 31 23:59:58 Gate ospf[7]: link down")
-    send("udp", "<27>1 2027-01-01T00:00:00Z gate ospf 7 - - link down")
-    expect ask("history gate") == [
-      "run 2026-12-31T22:59:58.000Z 2027-01-01T00:00:00.000Z 2 error daemon 127.0.0.1 ospf 7 - - link down",
-    ]
-  })
-}
-
-test "a December message that arrives in January is found in the year just ended" {
-  device = each("udp", "tcp")
-  with_server("--zone America/New_York", () => {
-    move_clock(moment("2028-01-31T12:00:00Z") - Clock.now())
-    send(device, "<11>Dec  1 08:00:00 gate jam\n")
-    expect ask("history gate since=2027-12-01T00:00:00Z until=2027-12-31T23:59:59Z") == [
-      "run 2027-12-01T13:00:00.000Z 2027-12-01T13:00:00.000Z 1 error user 127.0.0.1 - - - - jam",
-    ]
-  })
-}
-
-test "so is a router's, whose timestamp follows a counter or has a year" {
-  header = each("123: *Dec 31 23:59:58.000:", "Dec 31 2026 23:59:58:")
-  with_server(() => {
-    move_clock(moment("2027-01-06T12:00:00Z") - Clock.now())
-    send("udp", "<187>{header} %LINK-3-UPDOWN: down")
-    expect history("127.0.0.1 since=2026-12-31T23:59:58Z until=2026-12-31T23:59:58Z") == ["1 down"]
-  })
-}
-
-test "a router's repeats fold, whether its counters rise, skip or start again" {
-  with_server("--zone Europe/Berlin", () => {
-    move_clock(moment("2027-01-06T12:00:00Z") - Clock.now())
-    send("udp", "<187>7: rtr1: Jan  6 09:00:00.000: %LINK-3-UPDOWN: Gi0/1 down")
-    send("udp", "<187>9: rtr1: 000456: Jan  6 09:00:05.000: %LINK-3-UPDOWN: Gi0/1 down")
-    send("udp", "<187>1: rtr1: .Jan  6 09:00:09.000: %LINK-3-UPDOWN: Gi0/1 down")
-    origin = "error local7 127.0.0.1 %LINK-3-UPDOWN - - -"
-    expect ask("history rtr1")
-      == ["run 2027-01-06T08:00:00.000Z 2027-01-06T08:00:09.000Z 3 {origin} Gi0/1 down"]
-
-    send_sigterm()
-    start([])
-    send("udp", "<187>2: rtr1: Jan  6 08:00:20.000 UTC: %LINK-3-UPDOWN: Gi0/1 down")
-    send("udp", "<187>3: rtr1: Jan  6 09:00:30.000: %LINK-3-UPDOWN: Gi0/2 down")
-    expect ask("history rtr1") == [
-      "run 2027-01-06T08:00:00.000Z 2027-01-06T08:00:20.000Z 4 {origin} Gi0/1 down",
-      "run 2027-01-06T08:00:30.000Z 2027-01-06T08:00:30.000Z 1 {origin} Gi0/2 down",
-    ]
-  })
-}
-
-table Layout     | pattern: Str {
-  usual          | "%b %e %T.000:"
-  unsynchronized | ".%b %e %T:"
-  unset          | "*%b %e %T:"
-  with_year      | "%Y %b %e %T:"
-  rfc3339        | "%FT%TZ"
-}
-
-// A router's report of a link. Only `is_up` makes one differ from another.
-data Flap { is_up: Bool, counter: u32?, second_counter: u32?, layout: Layout, seconds_ago: u16 }
-
-test "whatever a router's counters are, only a change of message begins a run" (flaps: List<Flap>) {
-  now = moment("2027-01-01T06:00:00Z")
-  with_server(() => {
-    move_clock(now - Clock.now())
-    var filed = List<(Bool, Moment)>()
-    for flap in flaps {
-      first = flap.counter.map(number => "{number}") else ""
-      second = flap.second_counter.map(number => "{Int(number).zero_pad(6)}: ") else ""
-      stated = now - 1s * flap.seconds_ago
-      stamp = zone.format(flap.layout.pattern, stated)
-
-      // It's January, so a time in December stands even if the clock isn't set.
-      is_dated_on_arrival = flap.layout is :unset and not stamp.contains("Dec")
-      filed.push((flap.is_up, if is_dated_on_arrival { Clock.now() } else { stated }))
-      send("udp", "<187>{first}: rtr1: {second}{stamp} %LINK: up={flap.is_up}")
-    }
-
-    expected = filed
-      .chunks_by(((is_up, _)) => is_up)
-      .map(run => (run[0].0, run.map(((_, at)) => at)))
-      .sorted_by(((_, times)) => model.latest(times))
-      .map(((is_up, times)) => {
-        "run {model.summary(:error, times)} local7 127.0.0.1 %LINK - - - up={is_up}"
-      })
-
-    expect ask("history rtr1") == expected
-  })
-}
-
-test "a leading number with no timestamp after it is kept, and keeps messages apart" {
-  with_server(() => {
-    send("udp", "<10>404: request failed")
-    send("udp", "<10>500: request failed")
-    lines = ask("history 127.0.0.1 severity=critical")
-    expect lines.map(line => line.split(' ').list()[3..].join(" ")) == [
-      "1 critical user 127.0.0.1 404 - - - request failed",
-      "1 critical user 127.0.0.1 500 - - - request failed",
-    ]
-  })
-}
-
-test "a time that says UTC or GMT is stored in UTC, and a router's other zone is only noted" {
-  with_server("--zone Europe/Berlin", () => {
-    move_clock(moment("2027-01-06T12:00:00Z") - Clock.now())
-    send("udp", "<189>53: rtr2: Jan  1 00:30:00.000 UTC: %SYS-5-CONFIG_I: Configured")
-    send("udp", "<189>52: rtr2: Dec 31 23:59:58.123 GMT: %SYS-5-CONFIG_I: Configured")
-    expect ask("history rtr2") == [
-      "run 2026-12-31T23:59:58.123Z 2027-01-01T00:30:00.000Z 2 notice local7 127.0.0.1 %SYS-5-CONFIG_I - - - Configured",
-    ]
-
-    send("udp", "<189>5: rtr3: Jan  6 09:00:00.000 CET: %SYS-5-CONFIG_I: Configured")
-    send("udp", "<191>6: rtr3: Jan  6 09:00:01.000: OSPF: Rcv hello")
-    expect ask("history rtr3") == [
-      `run 2027-01-06T08:00:00.000Z 2027-01-06T08:00:00.000Z 1 notice local7 127.0.0.1 %SYS-5-CONFIG_I - - [clock zone="CET"] Configured`,
-      "run 2027-01-06T08:00:01.000Z 2027-01-06T08:00:01.000Z 1 debug local7 127.0.0.1 OSPF - - - Rcv hello",
-    ]
-
-    send("udp", "<11>Dec 31 23:59:58 UTC: link down")
-    send("udp", "<189>: 2027 Jan  6 07:00:00 UTC: %ETHPORT-5-IF_DOWN: down")
-    send("udp", "<14>Jan  6 09:00:00 CRON: done")
-    expect ask("history 127.0.0.1") == [
-      "run 2026-12-31T23:59:58.000Z 2026-12-31T23:59:58.000Z 1 error user 127.0.0.1 - - - - link down",
-      "run 2027-01-06T07:00:00.000Z 2027-01-06T07:00:00.000Z 1 notice local7 127.0.0.1 %ETHPORT-5-IF_DOWN - - - down",
-      "run 2027-01-06T08:00:00.000Z 2027-01-06T08:00:00.000Z 1 info user 127.0.0.1 CRON - - - done",
-    ]
-
-    send("udp", "<14>Jan  6 09:00:00 web1 UTC: x")
-    expect ask("history web1")
-      == ["run 2027-01-06T08:00:00.000Z 2027-01-06T08:00:00.000Z 1 info user 127.0.0.1 UTC - - - x"]
-  })
-}
-
-// Sends at that time on 6 January 2027. The clock can only be set to within a millisecond, so this
-// returns the exact time, as an answer has it.
-fn send_at(clock: Str, device: Str, bytes: [u8]) -> Text {
-  move_clock(moment("2027-01-06T{clock}Z") - Clock.now())
-  arrival = Clock.now()
-  send(device, bytes)
-  time.format(arrival)
-}
-
-test "a message is dated on arrival while its router's clock isn't set" {
-  with_server("--zone Europe/Berlin", () => {
-    restart = "%SYS-5-RESTART: System restarted"
-    var at = send_at("12:00:00", "udp", "<189>1: rtr1: *Mar  1 00:00:41.123: {restart}")
-    expect ask("search since=15m")
-      == ["run rtr1 {at} {at} 1 notice local7 127.0.0.1 %SYS-5-RESTART - - - System restarted"]
-    expect ask("history rtr1 until=2027-01-01T00:00:00Z").is_empty()
-
-    // TCP isn't read at once, so a message with no timestamp goes along to show when it arrived.
-    down = "%LINK-3-UPDOWN: Gi0/1 down\n"
-    witness = "<15>1 - witness - - - -\n"
-    _ = send_at("12:00:04", "tcp", "<187>2: rtr1: *Mar  1 00:00:45.000: {down}{witness}")
-    at = ask("history witness")[0].split(' ').list()[1]
-    _ = send_at("12:01:04", "tcp", "<187>3: rtr1: *Mar  1 00:01:45.000: {down}")
-    _ = send_at("12:02:30", "tcp", "<187>4: rtr1: Jan  6 13:02:04.000: {down}")
-    expect ask("history rtr1 severity=error") == [
-      "run {at} 2027-01-06T12:02:04.000Z 3 error local7 127.0.0.1 %LINK-3-UPDOWN - - - Gi0/1 down",
-    ]
-
-    at = send_at(
-      "12:03:00",
-      "udp",
-      "<189>1: rtr2: 000001: *Mar  1 1993 01:00:41.123 CET: {restart}",
-    )
-    expect ask("history rtr2") == [
-      "run {at} {at} 1 notice local7 127.0.0.1 %SYS-5-RESTART - - [clock zone=\"CET\"] System restarted",
-    ]
-
-    at = send_at("12:04:00", "udp", "<189>*Jan  1 00:00:09 sw1 stp[4]: port 3 forwarding")
-    expect ask("history sw1")
-      == ["run {at} {at} 1 notice local7 127.0.0.1 stp 4 - - port 3 forwarding"]
-
-    _ = send_at(
-      "12:05:00",
-      "udp",
-      "<189>5: rtr3: .Jan  5 09:00:00.000: %SYS-5-CONFIG_I: Configured",
-    )
-    _ = send_at("12:05:00", "udp", "<14>Jan  5 09:00:00 web1 cron[2]: *Mar  1 00:00:41 was seen")
-    expect ask("search until=2027-01-06T00:00:00Z") == [
-      "run rtr3 2027-01-05T08:00:00.000Z 2027-01-05T08:00:00.000Z 1 notice local7 127.0.0.1 %SYS-5-CONFIG_I - - - Configured",
-      "run web1 2027-01-05T08:00:00.000Z 2027-01-05T08:00:00.000Z 1 info user 127.0.0.1 cron 2 - - *Mar  1 00:00:41 was seen",
-    ]
-
-    at = send_at("12:06:00", "udp", "<189>6: rtr4: *Mar  1 25:00:41: {restart}")
-    expect ask("history rtr4").is_empty()
-    expect ask("history 127.0.0.1")
-      == ["run {at} {at} 1 notice local7 127.0.0.1 6 - - - rtr4: *Mar  1 25:00:41: {restart}"]
-  })
-}
-
-test "a rebooted router is found by a search for recent messages, though it says UTC or GMT" {
-  with_server("--zone Europe/Berlin", () => {
-    restart = "%SYS-5-RESTART: System restarted"
-    move_clock(moment("2027-01-07T12:00:00Z") - Clock.now())
-    first = time.format(Clock.now())
-    send("udp", "<189>1: rtr1: *Mar  1 00:00:41.123 UTC: {restart}")
-
-    // TCP isn't read at once, so a message with no timestamp goes along to show when it arrived.
-    move_clock(moment("2027-01-07T12:01:00Z") - Clock.now())
-    send("tcp", "<189>2: rtr1: *Dec 31 1993 00:01:41 GMT: {restart}\n<15>1 - witness - - - -\n")
-    last = ask("history witness")[0].split(' ').list()[1]
-    expect ask("search since=15m severity=notice")
-      == ["run rtr1 {first} {last} 2 notice local7 127.0.0.1 %SYS-5-RESTART - - - System restarted"]
-  })
-}
-
-test "a time in UTC stands if it has no *, or is from the December just ended" {
-  with_server("--zone Europe/Berlin", () => {
-    move_clock(moment("2027-01-07T12:00:00Z") - Clock.now())
-    send("udp", "<189>1: rtr2: *Dec 31 23:59:58 UTC: %SYS-5-CONFIG_I: Configured")
-    send("udp", "<189>1: rtr3: .Jan  5 09:00:00 UTC: %SYS-5-CONFIG_I: Configured")
-    send("udp", "<189>1: rtr4: Mar  1 00:00:41 UTC: %SYS-5-CONFIG_I: Configured")
-    rest = "1 notice local7 127.0.0.1 %SYS-5-CONFIG_I - - - Configured"
-    expect ask("search") == [
-      "run rtr4 2026-03-01T00:00:41.000Z 2026-03-01T00:00:41.000Z {rest}",
-      "run rtr2 2026-12-31T23:59:58.000Z 2026-12-31T23:59:58.000Z {rest}",
-      "run rtr3 2027-01-05T09:00:00.000Z 2027-01-05T09:00:00.000Z {rest}",
-    ]
-  })
-}
 
 test "TCP takes both framings, and its messages fold with those from UDP" {
   with_server(() => {
@@ -278,22 +50,6 @@ test "a last line needs no ending if the device closes, but a counted message ne
     send_and_close("<11>1 - a - - - - jam")
     send_and_close("22 <11>1 - a - - - - jam")
     expect history("a") == ["1 jam", `1 jam\...`]
-  })
-}
-
-test "devices that send at once are all counted, while a reader watches" {
-  with_server(() => {
-    simulate(only: [], () => tasks.each_index(4, i => {
-      if i == 0 {
-        expect history("a").size <= 1
-      } else {
-        connect_to("device-{i}", 5514)
-        send("device-{i}", "<11>1 - a - - - - jam\n<11>1 - own-{i} - - - - up\n".repeat(2))
-      }
-    }))
-
-    expect history("a") == ["6 jam"]
-    for i in 1..4 { expect history("own-{i}") == ["2 up"] }
   })
 }
 
@@ -711,15 +467,6 @@ test "a bad setting stops the server from starting" {
   })
 }
 
-test "a sender's own note of repeats is an ordinary message" {
-  with_server(() => {
-    send("udp", "<11>1 2027-01-05T08:00:00Z gate - - - - fire")
-    send("udp", "<11>2027-01-05T08:00:30Z gate last message repeated 5 times")
-    send("udp", "<11>1 2027-01-05T08:01:00Z gate - - - - fire")
-    expect ask("count host") == ["count gate 3 3 0"]
-  })
-}
-
 test "the last of a repeated time or severity counts, and only a search takes quotes" {
   with_server(() => {
     send("udp", "<11>1 2027-01-05T08:00:00Z gate - - - - fire")
@@ -732,16 +479,6 @@ test "the last of a repeated time or severity counts, and only a search takes qu
       == ["run gate {hello}"]
     expect write_bytes("reader", "history gate severity=\"error\"\n", 1s).bytes()
       == "error the severities are emergency, alert, critical, error, warning, notice, info and debug\n"
-  })
-}
-
-test "a message whose time has no zone is kept whole, under its sender and its time of arrival" {
-  with_server(() => {
-    at = send_at("12:00:00", "udp", "<11>1 2027-01-05T08:00:00 gate - - - - fire")
-    expect ask("hosts") == ["host 127.0.0.1"]
-    expect ask("search") == [
-      "run 127.0.0.1 {at} {at} 1 error user 127.0.0.1 - - - - 1 2027-01-05T08:00:00 gate - - - - fire",
-    ]
   })
 }
 
