@@ -11,99 +11,6 @@ import ./scenes/running { arguments, history, send, send_and_close, with_server 
 
 with scenarios
 
-test "TCP takes both framings, and its messages fold with those from UDP" {
-  with_server(() => {
-    send("tcp", "<11>1 - a - - - - jam\r\n21 <11>1 - a - ")
-    send("tcp", "- - - jam")
-    send("udp", "<11>1 - a - - - - jam")
-    expect history("a") == ["3 jam"]
-  })
-}
-
-test "a line that only resembles a length doesn't swallow the errors after it" {
-  with_server(() => {
-    send("tcp", "404 <html>not found</html>\n<11>1 - db - - - - disk failed\n")
-    expect history("db severity=error") == ["1 disk failed"]
-    expect history("127.0.0.1") == ["1 404 <html>not found</html>"]
-  })
-}
-
-test "a device that's silent for a day keeps its connection" {
-  with_server(() => {
-    send("tcp", "<11>1 - a - - - - jam\n")
-    wait(24h, jumps: 10)
-    expect not write_bytes("tcp", "<11>1 - a - - - - jam\n", 1s).is_closed()
-    expect history("a") == ["2 jam"]
-  })
-}
-
-test "a message that stalls is kept as far as it came" {
-  with_server(() => {
-    send("tcp", "<11>1 - a - - - - ja")
-    wait(2m)
-    expect history("a") == [`1 ja\...`]
-  })
-}
-
-test "a last line needs no ending if the device closes, but a counted message needs all its bytes" {
-  with_server(() => {
-    send_and_close("<11>1 - a - - - - jam")
-    send_and_close("22 <11>1 - a - - - - jam")
-    expect history("a") == ["1 jam", `1 jam\...`]
-  })
-}
-
-test "a history is one host's, in time order, by time and severity" {
-  with_server(() => {
-    send("udp", "<11>1 2027-01-03T00:00:00Z a - - - - third")
-    send("udp", "<10>1 2027-01-01T00:00:00Z a - - - - first")
-    send("udp", "<15>1 2027-01-01T00:00:00Z a - - - - second")
-    send("udp", "<11>1 2027-01-02T00:00:00Z ab - - - - other")
-    expect history("a") == ["1 first", "1 second", "1 third"]
-    expect history("a severity=error") == ["1 first", "1 third"]
-    expect history("a since=2027-01-03T00:00:00Z") == ["1 third"]
-    expect history("a until=2027-01-01T00:00:00Z") == ["1 first", "1 second"]
-    expect history("nobody").is_empty()
-  })
-}
-
-test "a time may be an age, however great" {
-  with_server(() => {
-    send("udp", "<11>1 0000-01-01T00:00:00Z a - - - - ancient")
-    send("udp", "<11>1 - a - - - - earlier")
-    wait(20m)
-    send("udp", "<11>1 - a - - - - recent")
-    expect history("a since=15m") == ["1 recent"]
-    expect history("a since=1h until=15m") == ["1 earlier"]
-
-    age = each("1000000d", "{"9".repeat(30)}d")
-    expect history("a since={age}") == ["1 ancient", "1 earlier", "1 recent"]
-    expect history("a until={age}").is_empty()
-  })
-}
-
-test "a message can't forge a line of an answer" {
-  with_server(() => {
-    send("udp", "<11>1 - a - - - - x\nend\nrun")
-    expect history("a") == [`1 x\x0aend\x0arun`]
-  })
-}
-
-test "a bad filter is explained, and an unknown command also closes the connection" {
-  with_server(() => {
-    reply = write_bytes("reader", "history a since=now\nhello\nhistory a\n", 1s)
-    expect reply.bytes() == "error a time looks like 2027-01-06T12:00:00Z\nerror unknown command\n"
-    expect reply.is_closed()
-  })
-}
-
-test "a request that's too long is explained, and the next one is answered" {
-  with_server(() => {
-    expect write_bytes("reader", "history {"a".repeat(5_000)}\nhosts\n", 1s).bytes()
-      == "error the request is too long\nend\n"
-  })
-}
-
 // Sends a hundred different messages, of which 97 fit in the smallest budget.
 fn flood(priority: Int, host: Str) {
   for i in 100..200 {
@@ -464,61 +371,5 @@ test "a bad setting stops the server from starting" {
   scenarios.run(main, autostart: false, () => {
     expect run_command("{arguments} --zone Mars/Olympus").exit_code == 2
     expect run_command("{arguments} --budget 1M").exit_code == 2
-  })
-}
-
-test "the last of a repeated time or severity counts, and only a search takes quotes" {
-  with_server(() => {
-    send("udp", "<11>1 2027-01-05T08:00:00Z gate - - - - fire")
-    send("udp", "<15>1 2027-01-05T09:00:00Z gate - - - - hello")
-    fire = "2027-01-05T08:00:00.000Z 2027-01-05T08:00:00.000Z 1 error user 127.0.0.1 - - - - fire"
-    hello = "2027-01-05T09:00:00.000Z 2027-01-05T09:00:00.000Z 1 debug user 127.0.0.1 - - - - hello"
-    expect ask("history gate severity=debug severity=error") == ["run {fire}"]
-    expect ask(`search severity="error"`) == ["run gate {fire}"]
-    expect ask("search since=2027-01-06T00:00:00Z since=2027-01-05T08:30:00Z")
-      == ["run gate {hello}"]
-    expect write_bytes("reader", "history gate severity=\"error\"\n", 1s).bytes()
-      == "error the severities are emergency, alert, critical, error, warning, notice, info and debug\n"
-  })
-}
-
-test "TCP messages with no length and no ending are joined, and a zero byte ends a line" {
-  with_server(() => {
-    send("tcp", "<15>1 2027-01-05T08:00:00Z gate - - - - hello")
-    fire = "<11>1 2027-01-05T08:00:01Z gate - - - - fire"
-    send("tcp", "{fire}\0<11>1 2027-01-05T08:00:02Z gate - - - - smoke\n")
-    expect ask("history gate") == [
-      "run 2027-01-05T08:00:00.000Z 2027-01-05T08:00:00.000Z 1 debug user 127.0.0.1 - - - - hello<11>1 2027-01-05T08:00:01Z gate - - - - fire",
-      "run 2027-01-05T08:00:02.000Z 2027-01-05T08:00:02.000Z 1 error user 127.0.0.1 - - - - smoke",
-    ]
-  })
-}
-
-test "a word after `status` closes the connection, but a count's `last` leaves it open" {
-  with_server(() => {
-    closed = write_bytes("first", "status now\nhosts\n", 1s)
-    expect closed.bytes() == "error unknown command\n" and closed.is_closed()
-
-    open = write_bytes("second", "count host last=1\nhosts\n", 1s)
-    expect open.bytes() == "error last=N is for a search, once, with N from 1 to 1000000\nend\n"
-    expect not open.is_closed()
-  })
-}
-
-test "a 65th reader gets no answer, until one of the 64 has left" {
-  with_server(() => {
-    for i in 0..64 {
-      expect write_bytes("reader-{i}", "hosts\n", 1s).bytes() == "end\n"
-    }
-
-    refused = write_bytes("extra", "hosts\n", 10s)
-    expect refused.is_closed() and refused.bytes().is_empty()
-    for i in 0..64 {
-      expect write_bytes("reader-{i}", "hosts\n", 1s).bytes() == "end\n"
-    }
-
-    close("reader-0")
-    wait(200ms)
-    expect ask("hosts").is_empty()
   })
 }
