@@ -1,17 +1,17 @@
 // Which messages fold into one run.
 import tasks
 import zone
-import server/scenarios { connect_to, move_clock, send_sigterm, start }
+import server/scenarios { connect_to, send_sigterm, start }
 import ../asking { ask }
 import ../model
 import ../samples { moment }
-import ./running { history, send, with_server }
+import ./running { history, send, set_clock, with_server }
 
 with scenarios
 
 test "both styles fold into one run, which spans New Year in the given zone" {
   with_server("--zone Europe/Berlin", () => {
-    move_clock(moment("2027-01-01T00:00:00Z") - Clock.now())
+    set_clock("2027-01-01T00:00:00Z")
     send("udp", "<27>Dec 31 23:59:58 Gate ospf[7]: link down")
     send("udp", "<27>1 2027-01-01T00:00:00Z gate ospf 7 - - link down")
     expect ask("history gate") == [
@@ -49,7 +49,7 @@ test "devices that send at once are all counted, while a reader watches" {
 
 test "a router's repeats fold, whether its counters rise, skip or start again" {
   with_server("--zone Europe/Berlin", () => {
-    move_clock(moment("2027-01-06T12:00:00Z") - Clock.now())
+    set_clock("2027-01-06T12:00:00Z")
     send("udp", "<187>7: rtr1: Jan  6 09:00:00.000: %LINK-3-UPDOWN: Gi0/1 down")
     send("udp", "<187>9: rtr1: 000456: Jan  6 09:00:05.000: %LINK-3-UPDOWN: Gi0/1 down")
     send("udp", "<187>1: rtr1: .Jan  6 09:00:09.000: %LINK-3-UPDOWN: Gi0/1 down")
@@ -80,14 +80,14 @@ table Layout     | pattern: Str {
 data Flap { is_up: Bool, counter: u32?, second_counter: u32?, layout: Layout, seconds_ago: u16 }
 
 test "whatever a router's counters are, only a change of message begins a run" (flaps: List<Flap>) {
-  now = moment("2027-01-01T06:00:00Z")
+  now = "2027-01-01T06:00:00Z"
   with_server(() => {
-    move_clock(now - Clock.now())
+    set_clock(now)
     var filed = List<(Bool, Moment)>()
     for flap in flaps {
       first = flap.counter.map(number => "{number}") else ""
       second = flap.second_counter.map(number => "{Int(number).zero_pad(6)}: ") else ""
-      stated = now - 1s * flap.seconds_ago
+      stated = moment(now) - 1s * flap.seconds_ago
       stamp = zone.format(flap.layout.pattern, stated)
 
       // It's January, so a time in December stands even if the clock isn't set.

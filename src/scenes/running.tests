@@ -1,7 +1,8 @@
 // Runs the real main on a simulated network, disk and clock, for the tests in this folder.
-import server/scenarios { close, connect_to, udp_connect_to, wait, write_bytes }
+import server/scenarios { close, connect_to, move_clock, udp_connect_to, wait, write_bytes }
 import ../asking { ask }
 import ../main
+import ../samples { moment }
 
 pub const arguments = "--listen 127.0.0.1:5514 --read-port 8090 --data data"
 
@@ -13,6 +14,8 @@ pub fn with_server(more_arguments: Str = "", scenario: fn()) {
     scenario()
   })
 }
+
+pub fn set_clock(now: Str) { move_clock(moment(now) - Clock.now()) }
 
 // Sends syslog, which never gets a reply.
 pub fn send(device: Str, bytes: [u8]) {
