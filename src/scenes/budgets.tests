@@ -1,7 +1,6 @@
 // What's discarded when the budget is full, and what readers see of that.
-import server/scenarios { connect_to, send_sigterm, start, wait, write_bytes, write_bytes_until }
+import server/scenarios { send_sigterm, start, wait, write_bytes, write_bytes_until }
 import ../asking { ask }
-import ../main
 import ./running { arguments, history, send, with_server }
 
 with scenarios
@@ -64,17 +63,19 @@ test "a slow reader gets one snapshot, though its runs are discarded before it r
 
 // ## A restart with a smaller budget
 
+fn restart_with_budget(budget: Str) {
+  send_sigterm()
+  start("{arguments} --budget {budget}".words().map(word => "{word}"))
+  wait(1s)  // It shrinks to fit just after it starts.
+}
+
 test "a smaller budget takes effect at the next start, least severe first" {
-  scenarios.run(main.main, autostart: false, () => {
-    start("{arguments} --budget 64M".words().map(word => "{word}"))
-    connect_to("tcp", 5514)
+  with_server("--budget 64M", () => {
     flood(11, "gate")
     send("tcp", "<15>1 2027-01-02T00:00:00Z gate - - - - hello\n")
     expect ask("discarded gate").is_empty()
 
-    send_sigterm()
-    start("{arguments} --budget 32M".words().map(word => "{word}"))
-    wait(1s)
+    restart_with_budget("32M")
     expect ask("discarded gate") == [
       "discarded 2027-01-01T00:00:00.100Z 2027-01-01T00:00:00.102Z 3 error",
       "discarded 2027-01-02T00:00:00.000Z 2027-01-02T00:00:00.000Z 1 debug",
@@ -83,16 +84,12 @@ test "a smaller budget takes effect at the next start, least severe first" {
 }
 
 test "a cut that takes many changes discards no more than it has to" {
-  scenarios.run(main.main, autostart: false, () => {
-    start("{arguments} --budget 128M".words().map(word => "{word}"))
-    connect_to("tcp", 5514)
+  with_server("--budget 128M", () => {
     flood(14, "chatty")
     flood(15, "noisy")
     expect ask("status")[1] == "runs 200"
 
-    send_sigterm()
-    start("{arguments} --budget 32M".words().map(word => "{word}"))
-    wait(1s)
+    restart_with_budget("32M")
     expect ask("history noisy")
       == ["discarded 2027-01-01T00:00:00.100Z 2027-01-01T00:00:00.199Z 100 debug"]
     expect ask("discarded chatty")
@@ -102,9 +99,7 @@ test "a cut that takes many changes discards no more than it has to" {
 }
 
 test "a smaller budget shrinks the record of discards too, and keeps its counts and times" {
-  scenarios.run(main.main, autostart: false, () => {
-    start("{arguments} --budget 64M".words().map(word => "{word}"))
-    connect_to("tcp", 5514)
+  with_server("--budget 64M", () => {
     flood(11, "gate")
     flood(11, "door")
 
@@ -114,9 +109,7 @@ test "a smaller budget shrinks the record of discards too, and keeps its counts 
     wait(1s)
     expect ask("discarded nobody").is_empty()
 
-    send_sigterm()
-    start("{arguments} --budget 32M".words().map(word => "{word}"))
-    wait(1s)
+    restart_with_budget("32M")
     times = "2027-01-02T00:00:00.000Z 2027-01-02T00:00:00.000Z"
     total = "unattributed {times} 611 debug"
     expect ask("history {hosts[610]}") == [total]
