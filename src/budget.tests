@@ -73,11 +73,11 @@ test "a run takes no more of the disk than it's charged, whatever the sizes of i
   check_charge(message_with(each("", "h".repeat(253)), "x".repeat(each(0, 300, 17_000))), plenty)
 }
 
-test "nor does a run with any byte or character in it" {
+test "a run takes no more of the disk than it's charged, whatever bytes it holds" {
   bytes = List.filled_by(256, byte => u8(byte))
   check_charge(message_with("", escape(concat([bytes, "é€😀\u{10ffff}"])).repeat(4)), plenty)
 }
 
-test "nor does a tally of discards" {
+test "a tally of discards takes no more of the disk than it's charged" {
   check_charge(message_with(each("", "h".repeat(253)), ""), only_tallies)
 }

@@ -118,7 +118,7 @@ test "a December message received in January is dated to the year just ended" {
   expect dated("Dec {day} 23:59:59", received) == "2026-12-{day} 23:59:59"
 }
 
-test "so is one whose timestamp isn't laid out as the RFC has it" {
+test "December is in the year just ended, even if it isn't laid out as the RFC has it" {
   stamp = each("DEC 1 08:00:00", "dec 01 08:00", " Dec  1 08:00:00:", "Dec  1 08:00:00.000:")
   expect dated(stamp, "2027-01-06T12:00:00Z") == "2026-12-01 08:00:00"
 }

@@ -115,7 +115,7 @@ test "the runs and the discards agree with a plain model" (
 }
 
 // Drawn lists are seldom long enough to fill the record over and over.
-test "they agree over a long time, in little room" (seed: u64) {
+test "the runs and the discards agree with the model over a long time, in little room" (seed: u64) {
   var rng = random.new(seed)
   batches = List.filled_by(20, _ => List.filled_by(rng.below(6), _ => model.draw(edit rng)))
   compare_batches(batches, Room { runs: rng.below(1_500), discards: rng.below(800) })
