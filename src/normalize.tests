@@ -1,13 +1,11 @@
 import sim
-import ./samples { moment }
+import ./samples { moment, received }
 
 const now = "2027-01-06T12:00:00Z"
 
-fn try_read(frame: [u8]) -> Event? {
-  event_of(frame, Arrival { sender: "10.0.0.9", time: moment(now) }, Zone.new_utc())
-}
+fn read(frame: [u8]) -> Event { received(frame, moment(now)) }
 
-fn read(frame: [u8]) -> Event { try_read(frame) else panic("the frame is empty") }
+fn zone_of(rule: Str) -> Zone { zone.parse_posix(rule) else panic("not a zone") }
 
 test "a new-style message gives every field, and its time in UTC" {
   event =
@@ -53,7 +51,9 @@ test "broken structured data is kept as text" {
 
 test "a byte order mark and line endings aren't part of the text" {
   expect read("<14>1 - h - - - - \u{feff}one\ntwo\r\n\0").message.text == `one\x0atwo`
-  expect try_read(each("", "\r\n", "\0")) is none
+
+  arrival = Arrival { sender: "10.0.0.9", time: moment(now) }
+  expect event_of(each("", "\r\n", "\0"), arrival, Zone.new_utc()) is none
 }
 
 test "an address has one spelling" {
@@ -102,10 +102,8 @@ test "each part of an old-style header may be missing" {
   }
 }
 
-fn dated(stamp: Str, received: Str, zone_rule: Str = "UTC0") -> Text {
-  local_zone = zone.parse_posix(zone_rule) else panic("not a zone")
-  arrival = Arrival { sender: "10.0.0.9", time: moment(received) }
-  event = event_of("<13>{stamp} gate up", arrival, local_zone) else panic("the frame is empty")
+fn dated(stamp: Str, arrived: Str, zone_rule: Str = "UTC0") -> Text {
+  event = received("<13>{stamp} gate up", moment(arrived), zone_of(zone_rule))
   zone.format("%F %T", event.time)
 }
 
@@ -114,8 +112,8 @@ const zone_rules = ["UTC0", berlin, "<+14>-14", "<-12>12", "NZST-12NZDT,M9.5.0,M
 
 test "a December message received in January is dated to the year just ended" {
   day = each(1..=31).zero_pad(2)
-  received = each("2027-01-01T00:00:00Z", "2027-01-31T23:59:59Z")
-  expect dated("Dec {day} 23:59:59", received) == "2026-12-{day} 23:59:59"
+  arrived = each("2027-01-01T00:00:00Z", "2027-01-31T23:59:59Z")
+  expect dated("Dec {day} 23:59:59", arrived) == "2026-12-{day} 23:59:59"
 }
 
 test "December is in the year just ended, even if it isn't laid out as the RFC has it" {
@@ -132,10 +130,9 @@ test "a message from the last 300 days, or the next 27, gets its own date and ti
 ) {
   sent = moment("2000-01-01T00:00:00Z") + 1s * since_2000
   for rule in zone_rules {
-    local_zone = zone.parse_posix(rule) else panic("not a zone")
+    local_zone = zone_of(rule)
     frame = local_zone.format("<13>%b %e %T gate up", sent)
-    event = event_of(frame, Arrival { sender: "10.0.0.9", time: sent + 1s * delay }, local_zone)
-      else panic("the frame is empty")
+    event = received(frame, sent + 1s * delay, local_zone)
 
     // The hour that happens twice looks the same both times, so this compares what the clocks
     // showed.
@@ -178,12 +175,12 @@ test "behind any header, and in any layout, a message gets its own time back unl
   delay: SecondsLate,
 ) {
   sent = moment("2000-01-01T00:00:00Z") + 1s * since_2000
-  arrival = Arrival { sender: "10.0.0.9", time: sent + 1s * delay }
+  arrived = sent + 1s * delay
   for (header, host) in router_headers {
     for layout in layouts {
       frame = "<187>{header}{zone.format(layout, sent)}: %LINK-3-UPDOWN: down"
-      event = event_of(frame, arrival, Zone.new_utc()) else panic("the frame is empty")
-      expect event.time == expected_time(layout, sent, Zone.new_utc(), arrival.time, Zone.new_utc())
+      event = received(frame, arrived)
+      expect event.time == expected_time(layout, sent, Zone.new_utc(), arrived, Zone.new_utc())
       expect event.message.host == host and event.message.message_id == ""
       expect event.message.app == "%LINK-3-UPDOWN" and event.message.text == "down"
     }
@@ -216,22 +213,22 @@ test "a time with a zone's name comes out the same as its new-style twin, in any
   delay: SecondsLate,
 ) {
   sent = moment("2000-01-01T00:00:00Z") + 1s * since_2000
-  arrival = Arrival { sender: "10.0.0.9", time: sent + 1s * delay }
+  arrived = sent + 1s * delay
   for rule in zone_rules {
-    local_zone = zone.parse_posix(rule) else panic("not a zone")
+    local_zone = zone_of(rule)
     for (header, host) in router_headers {
       layout = sim.one_of(layouts)
       (ending, app) = sim.one_of([("link down", "-"), ("ospf: link down", "ospf")])
       in_utc = "<187>{header}{zone.format(layout, sent)} {sim.one_of(["UTC", "GMT"])}: {ending}"
-      filed = expected_time(layout, sent, Zone.new_utc(), arrival.time, local_zone)
-      expect event_of(in_utc, arrival, local_zone)
+      filed = expected_time(layout, sent, Zone.new_utc(), arrived, local_zone)
+      expect received(in_utc, arrived, local_zone)
         == read("<187>1 {filed} {host} {app} - - - link down")
 
       if header.is_empty() { continue }
       name = sim.one_of(["PT", "CET", "UTCX", "EASTERN"])
       local = "<187>{header}{local_zone.format(layout, sent)} {name}: {ending}"
-      event = event_of(local, arrival, local_zone) else panic("the frame is empty")
-      expected = expected_time(layout, sent, local_zone, arrival.time, local_zone)
+      event = received(local, arrived, local_zone)
+      expected = expected_time(layout, sent, local_zone, arrived, local_zone)
       expect local_zone.to_local(event.time) == local_zone.to_local(expected)
       expect event.message
         == read("<187>1 - {host} {app} - - [clock zone=\"{name}\"] link down").message
@@ -240,7 +237,7 @@ test "a time with a zone's name comes out the same as its new-style twin, in any
 }
 
 test "a word that only resembles a zone's name stays, and the time is local" {
-  local_zone = zone.parse_posix(berlin) else panic("not a zone")
+  local_zone = zone_of(berlin)
   for (body, twin) in [
     ("Jan  6 09:00:00: UTC: x", "- UTC - - - x"),
     ("Jan  6 09:00:00 gate GMT: x", "gate GMT - - - x"),
@@ -258,20 +255,20 @@ test "a word that only resembles a zone's name stays, and the time is local" {
     ("7: Jan  6 09:00:00 MOUNTAIN: x", "- MOUNTAIN - - - x"),
     ("7: Jan  6 09:00:00 CET: UTC: x", `- UTC - - [clock zone="CET"] x`),
   ] {
-    expect event_of("<13>{body}", Arrival { sender: "10.0.0.9", time: moment(now) }, local_zone)
+    expect received("<13>{body}", moment(now), local_zone)
       == read("<13>1 2027-01-06T08:00:00Z {twin}")
   }
 }
 
 test "with a zone's name too, December is in the year just ended, wherever January has begun" {
-  received = each("2026-12-31T10:00:00Z", "2027-01-01T00:00:00Z", "2027-02-01T11:59:59Z")
+  arrived = each("2026-12-31T10:00:00Z", "2027-01-01T00:00:00Z", "2027-02-01T11:59:59Z")
   day = each("01", "31")
   for rule in zone_rules {
-    expect dated("Dec {day} 23:59:59 UTC:", received, rule) == "2026-12-{day} 23:59:59"
-    expect dated("7: Dec {day} 00:00:00 GMT:", received, rule) == "2026-12-{day} 00:00:00"
+    expect dated("Dec {day} 23:59:59 UTC:", arrived, rule) == "2026-12-{day} 23:59:59"
+    expect dated("7: Dec {day} 00:00:00 GMT:", arrived, rule) == "2026-12-{day} 00:00:00"
   }
 
-  expect dated("7: Dec {day} 23:59:59 EST:", received, berlin) == "2026-12-{day} 22:59:59"
+  expect dated("7: Dec {day} 23:59:59 EST:", arrived, berlin) == "2026-12-{day} 22:59:59"
 }
 
 test "a clock that reaches New Year early is dated to the year about to begin" {
@@ -343,13 +340,13 @@ test "a * outranks UTC or GMT, but December in January stays, and is in UTC" {
 }
 
 test "with a * too, December is in the year just ended, but only while it's January in the zone" {
-  for (received, expected) in [
+  for (arrived, expected) in [
     ("2026-12-31T22:59:59Z", "2026-12-31 22:59:59"),
     ("2026-12-31T23:00:00Z", "2026-12-01 07:00:00"),
     ("2027-01-31T22:59:59Z", "2026-12-01 07:00:00"),
     ("2027-01-31T23:00:00Z", "2027-01-31 23:00:00"),
   ] {
-    expect dated("*Dec  1 08:00:00", received, berlin) == expected
+    expect dated("*Dec  1 08:00:00", arrived, berlin) == expected
   }
 }
 

@@ -1,6 +1,4 @@
-import zone { Zone }
-import ./normalize { Arrival }
-import ./samples { moment }
+import ./samples { moment, received }
 
 fn parse(line: [u8]) -> Request { parse_request(line, moment("2027-01-06T12:00:00Z")) }
 
@@ -92,8 +90,7 @@ test "`last` is given once, and is from 1 to a million" {
 }
 
 fn line_for(frame: [u8]) -> Text {
-  arrival = Arrival { sender: "10.0.0.9", time: Moment.epoch() }
-  event = normalize.event_of(frame, arrival, Zone.new_utc()) else panic("the frame is empty")
+  event = received(frame, Moment.epoch())
   run_line(Run { message: event.message, tally: Tally.one(event.time) })
 }
 

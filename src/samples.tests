@@ -1,6 +1,8 @@
 // Helpers that the other tests share.
 import time
+import zone { Zone }
 import ./message { Event, Message, Severity }
+import ./normalize { Arrival }
 import ./tally { Tally }
 
 pub fn moment(text: Str) -> Moment { time.parse(text) else panic("not a time") }
@@ -10,6 +12,16 @@ pub fn event(host: Str, severity: Severity, text: Str, second: Int = 0) -> Event
     message: Message { host, sender: "10.0.0.9", facility: :user, severity, text },
     time: Moment.from_seconds(second),
   }
+}
+
+// The event that the server makes of a frame, which mustn't be empty.
+pub fn received(
+  frame: [u8],
+  time: Moment,
+  local_zone: Zone = Zone.new_utc(),
+  sender: Str = "10.0.0.9",
+) -> Event {
+  normalize.event_of(frame, Arrival { sender, time }, local_zone) else panic("the frame is empty")
 }
 
 pub fn tally_of(count: Int, first_second: Int, last_second: Int) -> Tally {

@@ -1,12 +1,10 @@
 // These tests search and count over a simulated network.
 import runtime
-import zone { Zone }
 import server/scenarios { move_clock, wait, write_bytes }
 import ./asking { ask }
 import ./budget
 import ./message { Event, Message }
-import ./normalize { Arrival }
-import ./samples { event, moment }
+import ./samples { event, moment, received }
 import ./saved_server { plenty, with_saved }
 import ./state { Room }
 
@@ -14,10 +12,7 @@ with scenarios
 
 fn today() -> Moment { moment("2027-01-06T12:00:00Z") }
 
-fn sent_by(sender: Str, frame: [u8]) -> Event {
-  normalize.event_of(frame, Arrival { sender, time: today() }, Zone.new_utc())
-    else panic("the frame is empty")
-}
+fn sent_by(sender: Str, frame: [u8]) -> Event { received(frame, today(), sender: sender) }
 
 const a = "run db1 2027-01-04T23:00:00.000Z 2027-01-04T23:00:00.000Z 1 debug daemon 127.0.0.1 pg 3 - - checkpoint"
 const b = "run db1 2027-01-05T08:00:00.000Z 2027-01-05T08:00:00.000Z 1 debug daemon 127.0.0.1 pg 3 - - vacuum"
