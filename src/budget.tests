@@ -6,6 +6,7 @@ import server/saved_state
 import server/scenarios { run_command }
 import ./message { Event, Message }
 import ./printable { escape }
+import ./samples { plenty }
 import ./state { database }
 
 with scenarios
@@ -52,8 +53,7 @@ fn check_charge(message: Message, room: Room) {
   expect sizes.charged / 4 <= taken <= sizes.charged
 }
 
-const plenty = Room { runs: 1 << 30, discards: 1 << 30 }
-const only_tallies = Room { runs: 0, discards: 1 << 30 }
+const only_tallies = Room { ..plenty, runs: 0 }
 
 fn message_with(host: Text, field: Text) -> Message {
   Message {

@@ -5,8 +5,8 @@ import server/scenarios { close, write_bytes, write_bytes_until }
 import ./asking { ask }
 import ./message { Event, Severity }
 import ./model { Body, Host, latest, Level, Model, ModelDiscard, ModelRun, Sent, summary, When }
-import ./samples { event }
-import ./saved_server { plenty, with_saved }
+import ./samples { event, plenty }
+import ./saved_server { with_saved }
 
 with scenarios
 

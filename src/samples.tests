@@ -3,7 +3,10 @@ import time
 import zone { Zone }
 import ./message { Event, Message, Severity }
 import ./normalize { Arrival }
+import ./state { Room }
 import ./tally { Tally }
+
+pub const plenty = Room { runs: 1 << 30, discards: 1 << 30 }
 
 pub fn moment(text: Str) -> Moment { time.parse(text) else panic("not a time") }
 

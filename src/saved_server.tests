@@ -7,8 +7,6 @@ import ./message { Event }
 import ./readers
 import ./state { database, Room }
 
-pub const plenty = Room { runs: 1 << 30, discards: 1 << 30 }
-
 pub fn with_saved(batches: [List<Event>], room: Room, scenario: fn()) {
   scenarios.run(() => serve_saved(batches, room), scene: scenario)
 }

@@ -4,8 +4,8 @@ import server/scenarios { move_clock, wait, write_bytes }
 import ./asking { ask }
 import ./budget
 import ./message { Event, Message }
-import ./samples { event, moment, received }
-import ./saved_server { plenty, with_saved }
+import ./samples { event, moment, plenty, received }
+import ./saved_server { with_saved }
 import ./state { Room }
 
 with scenarios

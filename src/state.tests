@@ -134,19 +134,21 @@ fn compare(state: State, plain: Model) {
   expect state.runs.rows.all().values()
     == plain.kept()
       .sorted_by(run => -Int(run.sent.level))
-      .map(run => Run { message: run.sent.event().message, tally: summary(run.times) })
+      .map(run => Run { message: run.sent.event().message, tally: tally_of_times(run.times) })
   expect state.runs.used_bytes == plain.run_bytes()
 
   stalest_first = state.discards.by_host.all().to_list().sorted_by(((_, it)) => it.turn)
   expect stalest_first.map(((key, it)) => ("{key.0} {key.1} {it.severity.name}", it.tally))
-    == plain.discards.map(it => ("{it.host.name} {it.date} {it.level.name}", summary(it.times)))
+    == plain.discards.map(
+      it => ("{it.host.name} {it.date} {it.level.name}", tally_of_times(it.times))
+    )
   expect state.discards.used_bytes == plain.discard_bytes()
 
   levels = Level.all.reversed().filter(level => not plain.unattributed_times(level).is_empty())
   expect state.discards.unattributed.all().values().map(it => ("{it.severity.name}", it.tally))
-    == levels.map(level => ("{level.name}", summary(plain.unattributed_times(level))))
+    == levels.map(level => ("{level.name}", tally_of_times(plain.unattributed_times(level))))
 }
 
-fn summary(times: [Moment]) -> Tally {
+fn tally_of_times(times: [Moment]) -> Tally {
   Tally { count: times.size, first: model.earliest(times), last: model.latest(times) }
 }
