@@ -1,5 +1,6 @@
-// A slow, plain model of what's stored and discarded, written from README.md and NOTES.md. It
-// remembers every message's time, never removes a run, and calls none of the server's code.
+// A slow, plain model of what's stored, what's discarded and what readers are told, written from
+// README.md and NOTES.md. It remembers every message's time, never removes a run, and calls none of
+// the server's code.
 import random
 import time
 import ./message { Event, Message, Severity }
@@ -42,6 +43,8 @@ pub fn draw(edit rng: random.Rng) -> Sent {
     when: When { day: rng.below(3), hour: Hour.all[rng.below(Hour.all.size)] },
   }
 }
+
+// ## What's stored and discarded
 
 pub data ModelRun { sent: Sent, times: List<Moment>, is_kept: Bool = true }
 pub data ModelDiscard { host: Host, date: time.Date, level: Level, times: List<Moment> }
@@ -97,11 +100,19 @@ fn Model.discard(edit self, at: Int) {
 
 pub fn Model.kept(self) -> List<ModelRun> { @runs.filter(run => run.is_kept) }
 
+// The server charges a run 192 bytes and its texts, with the host twice. Of the other texts, a
+// drawn message has only its own and its sender, whose "10.0.0.9" is 8 bytes. A tally is charged 96
+// bytes and its host. These are written again here so that a slip in the server's figures shows.
+const bytes_per_run = 192 + 8
+const bytes_per_tally = 96
+
 pub fn Model.run_bytes(self) -> Int {
-  @kept().sum(run => 200 + 2 * run.sent.host.name.size + run.sent.text().size)
+  @kept().sum(run => bytes_per_run + 2 * run.sent.host.name.size + run.sent.text().size)
 }
 
-pub fn Model.discard_bytes(self) -> Int { @discards.sum(discard => 96 + discard.host.name.size) }
+pub fn Model.discard_bytes(self) -> Int {
+  @discards.sum(discard => bytes_per_tally + discard.host.name.size)
+}
 
 pub fn Model.unattributed_times(self, level: Level) -> List<Moment> {
   @unattributed.filter(discard => discard.level == level).flat_map(discard => discard.times)
@@ -119,3 +130,133 @@ pub fn summary(level: Level, times: [Moment]) -> Text {
 
 pub fn earliest(times: [Moment]) -> Moment { times.min() else panic("there are no times") }
 pub fn latest(times: [Moment]) -> Moment { times.max() else panic("there are no times") }
+
+// ## The answers to `history` and `discarded`
+
+// The times and the severity that a request gives.
+pub data Filter { since: When?, until: When?, level: Level? }
+
+pub fn Filter.words(self) -> Text {
+  var words = ""
+  if @since is some(since) { words.add(" since={since.moment()}") }
+  if @until is some(until) { words.add(" until={until.moment()}") }
+  if @level is some(level) { words.add(" severity={level.name}") }
+  words
+}
+
+pub fn Filter.is_backward(self) -> Bool {
+  @since is some(since) and @until is some(until) and since.moment() > until.moment()
+}
+
+fn Filter.shows(self, level: Level, times: [Moment]) -> Bool {
+  Int(level) <= Int(@level else :debug)
+    and times.any(at => @since is not some(since) or at >= since.moment())
+    and times.any(at => @until is not some(until) or at <= until.moment())
+}
+
+fn unattributed_lines(plain: Model, filter: Filter) -> List<Text> {
+  Level.all.reversed()
+    .filter(level => filter.shows(level, plain.unattributed_times(level)))
+    .map(level => "unattributed {summary(level, plain.unattributed_times(level))}")
+}
+
+pub fn discard_lines(plain: Model, host: Host, filter: Filter) -> List<Text> {
+  tallies = plain.discards
+    .filter(it => it.host == host and filter.shows(it.level, it.times))
+    .sorted_by(it => (it.date, -Int(it.level)))
+    .map(it => "discarded {summary(it.level, it.times)}")
+  unattributed_lines(plain, filter) + tallies
+}
+
+pub fn run_lines(plain: Model, host: Host, filter: Filter) -> List<Text> {
+  plain.kept()
+    .filter(run => run.sent.host == host and filter.shows(run.sent.level, run.times))
+    .sorted_by(run => latest(run.times))
+    .map(run => run.line("10.0.0.9"))
+}
+
+// ## The answers to `search` and `count`
+
+pub table Hosts | words: Str          | names: [Str] {
+  all           | ""                  | ["a", "ab", "b"]
+  exact         | " host=A"           | ["a"]
+  by_start      | " host=a*"          | ["a", "ab"]
+  either        | " host=*b host=ab*" | ["ab", "b"]
+  unknown       | " host=ba"          | []
+}
+
+// These are the filters that say nothing of what was discarded.
+pub table Contents | words: Str                                | bodies: [Body] {
+  anything         | ""                                        | [:short, :long, :truncated]
+  has              | " has=X has=xx"                           | [:long]
+  lacks            | " lacks=xx lacks=."                       | [:short, :truncated]
+  origin           | " app=- sender=10.0.0.0/8 facility=user"  | [:short, :long, :truncated]
+  other_app        | " app=x sender=10.0.0.0/8 facility=user"  | []
+  other_sender     | " app=- sender=10.0.0.0/29 facility=user" | []
+}
+
+pub type Last = Int where 1 <= it <= 12
+
+// A search. Without its `last`, it's a count's filters.
+pub data Asked { filter: Filter, hosts: Hosts, contents: Contents, last: Last? }
+
+pub fn Asked.words(self) -> Text { "{@filter.words()}{@hosts.words}{@contents.words}" }
+
+pub fn Asked.search(self) -> Text {
+  "search{@words()}{@last.map(last => " last={last}") else ""}"
+}
+
+pub fn Asked.wants(self, sent: Sent, times: [Moment]) -> Bool {
+  @hosts.names.has(sent.host.name)
+    and @contents.bodies.has(sent.body)
+    and @filter.shows(sent.level, times)
+}
+
+fn Asked.runs(self, plain: Model) -> List<ModelRun> {
+  plain.kept().filter(run => @wants(run.sent, run.times)).sorted_by(run => latest(run.times))
+}
+
+fn Asked.discards(self, plain: Model) -> List<ModelDiscard> {
+  plain.discards.filter(it => @hosts.names.has(it.host.name) and @filter.shows(it.level, it.times))
+}
+
+fn Asked.gap_lines(self, plain: Model) -> List<Text> {
+  var lines = unattributed_lines(plain, @filter)
+  for level in Level.all.reversed() {
+    times = @discards(plain).filter(it => it.level == level).flat_map(it => it.times)
+    if not times.is_empty() { lines.push("discarded {summary(level, times)}") }
+  }
+
+  lines
+}
+
+pub fn Asked.search_lines(self, plain: Model) -> List<Text> {
+  runs = @runs(plain)
+  omitted = runs[..max(runs.size - (@last else runs.size), 0)]
+  var lines = @gap_lines(plain)
+  if not omitted.is_empty() {
+    lines.push("omitted {omitted.size} {omitted.sum(run => run.times.size)}")
+  }
+
+  lines + runs[omitted.size..].map(run => {
+    run.line("10.0.0.9").replace("run ", "run {run.sent.host.name} ")
+  })
+}
+
+pub fn Asked.host_count_lines(self, plain: Model) -> List<Text> {
+  counts = Host.all.map(host => {
+    runs = @runs(plain).filter(run => run.sent.host == host)
+    messages = runs.sum(run => run.times.size)
+    discarded = @discards(plain).filter(it => it.host == host).sum(it => it.times.size)
+    (messages + discarded, "count {host.name} {runs.size} {messages} {discarded}")
+  })
+
+  @gap_lines(plain) + counts.filter(it => it.0 > 0).sorted_by(it => -it.0).map(it => copy it.1)
+}
+
+// Every run has the same app, and the same sender.
+pub fn Asked.one_count_lines(self, plain: Model, value: Str) -> List<Text> {
+  runs = @runs(plain)
+  if runs.is_empty() { return @gap_lines(plain) }
+  @gap_lines(plain) + ["count {value} {runs.size} {runs.sum(run => run.times.size)} -"]
+}

@@ -4,7 +4,7 @@ import time
 import server/scenarios { close, write_bytes, write_bytes_until }
 import ./asking { ask }
 import ./message { Event, Severity }
-import ./model { Body, Host, latest, Level, Model, ModelDiscard, ModelRun, Sent, summary, When }
+import ./model { Asked, discard_lines, Filter, Host, Model, run_lines, Sent }
 import ./samples { event, plenty }
 import ./saved_server { with_saved }
 
@@ -90,47 +90,6 @@ test "a long list of hosts has each once and in order, whether it has runs, disc
 
 // ## Against the plain model
 
-data Filter { since: When?, until: When?, level: Level? }
-
-fn Filter.words(self) -> Text {
-  var words = ""
-  if @since is some(since) { words.add(" since={since.moment()}") }
-  if @until is some(until) { words.add(" until={until.moment()}") }
-  if @level is some(level) { words.add(" severity={level.name}") }
-  words
-}
-
-fn Filter.is_backward(self) -> Bool {
-  @since is some(since) and @until is some(until) and since.moment() > until.moment()
-}
-
-fn Filter.shows(self, level: Level, times: [Moment]) -> Bool {
-  Int(level) <= Int(@level else :debug)
-    and times.any(at => @since is not some(since) or at >= since.moment())
-    and times.any(at => @until is not some(until) or at <= until.moment())
-}
-
-fn unattributed_lines(plain: Model, filter: Filter) -> List<Text> {
-  Level.all.reversed()
-    .filter(level => filter.shows(level, plain.unattributed_times(level)))
-    .map(level => "unattributed {summary(level, plain.unattributed_times(level))}")
-}
-
-fn discard_lines(plain: Model, host: Host, filter: Filter) -> List<Text> {
-  tallies = plain.discards
-    .filter(it => it.host == host and filter.shows(it.level, it.times))
-    .sorted_by(it => (it.date, -Int(it.level)))
-    .map(it => "discarded {summary(it.level, it.times)}")
-  unattributed_lines(plain, filter) + tallies
-}
-
-fn run_lines(plain: Model, host: Host, filter: Filter) -> List<Text> {
-  plain.kept()
-    .filter(run => run.sent.host == host and filter.shows(run.sent.level, run.times))
-    .sorted_by(run => latest(run.times))
-    .map(run => run.line("10.0.0.9"))
-}
-
 fn compare_answers(batches: [List<Sent>], room: Room, filters: [Filter]) {
   var plain = Model {}
   for batch in batches { plain.record(batch, room.runs, room.discards) }
@@ -180,89 +139,6 @@ test "the answers agree with a plain model" (seed: u64, filters: FewFilters) {
 }
 
 // ## Searches and counts, against the same model
-
-table Hosts | words: Str          | names: [Str] {
-  all       | ""                  | ["a", "ab", "b"]
-  exact     | " host=A"           | ["a"]
-  by_start  | " host=a*"          | ["a", "ab"]
-  either    | " host=*b host=ab*" | ["ab", "b"]
-  unknown   | " host=ba"          | []
-}
-
-// These are the filters that say nothing of what was discarded.
-table Contents | words: Str                                | bodies: [Body] {
-  anything     | ""                                        | [:short, :long, :truncated]
-  has          | " has=X has=xx"                           | [:long]
-  lacks        | " lacks=xx lacks=."                       | [:short, :truncated]
-  origin       | " app=- sender=10.0.0.0/8 facility=user"  | [:short, :long, :truncated]
-  other_app    | " app=x sender=10.0.0.0/8 facility=user"  | []
-  other_sender | " app=- sender=10.0.0.0/29 facility=user" | []
-}
-
-type Last = Int where 1 <= it <= 12
-
-data Asked { filter: Filter, hosts: Hosts, contents: Contents, last: Last? }
-
-fn Asked.words(self) -> Text { "{@filter.words()}{@hosts.words}{@contents.words}" }
-
-fn Asked.search(self) -> Text {
-  "search{@words()}{@last.map(last => " last={last}") else ""}"
-}
-
-fn Asked.wants(self, sent: Sent, times: [Moment]) -> Bool {
-  @hosts.names.has(sent.host.name)
-    and @contents.bodies.has(sent.body)
-    and @filter.shows(sent.level, times)
-}
-
-fn Asked.runs(self, plain: Model) -> List<ModelRun> {
-  plain.kept().filter(run => @wants(run.sent, run.times)).sorted_by(run => latest(run.times))
-}
-
-fn Asked.discards(self, plain: Model) -> List<ModelDiscard> {
-  plain.discards.filter(it => @hosts.names.has(it.host.name) and @filter.shows(it.level, it.times))
-}
-
-fn Asked.gap_lines(self, plain: Model) -> List<Text> {
-  var lines = unattributed_lines(plain, @filter)
-  for level in Level.all.reversed() {
-    times = @discards(plain).filter(it => it.level == level).flat_map(it => it.times)
-    if not times.is_empty() { lines.push("discarded {summary(level, times)}") }
-  }
-
-  lines
-}
-
-fn Asked.search_lines(self, plain: Model) -> List<Text> {
-  runs = @runs(plain)
-  omitted = runs[..max(runs.size - (@last else runs.size), 0)]
-  var lines = @gap_lines(plain)
-  if not omitted.is_empty() {
-    lines.push("omitted {omitted.size} {omitted.sum(run => run.times.size)}")
-  }
-
-  lines + runs[omitted.size..].map(run => {
-    run.line("10.0.0.9").replace("run ", "run {run.sent.host.name} ")
-  })
-}
-
-fn Asked.host_count_lines(self, plain: Model) -> List<Text> {
-  counts = Host.all.map(host => {
-    runs = @runs(plain).filter(run => run.sent.host == host)
-    messages = runs.sum(run => run.times.size)
-    discarded = @discards(plain).filter(it => it.host == host).sum(it => it.times.size)
-    (messages + discarded, "count {host.name} {runs.size} {messages} {discarded}")
-  })
-
-  @gap_lines(plain) + counts.filter(it => it.0 > 0).sorted_by(it => -it.0).map(it => copy it.1)
-}
-
-// Every run has the same app, and the same sender.
-fn Asked.one_count_lines(self, plain: Model, value: Str) -> List<Text> {
-  runs = @runs(plain)
-  if runs.is_empty() { return @gap_lines(plain) }
-  @gap_lines(plain) + ["count {value} {runs.size} {runs.sum(run => run.times.size)} -"]
-}
 
 type FewAsked = List<Asked> where it.size <= 4
 
