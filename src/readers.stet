@@ -2,12 +2,13 @@
 import net
 import tasks
 import server/listener { Connection }
+import ./answers
 import ./budget
 import ./counts { Field }
 import ./discards { Discard }
 import ./filters { Filters }
 import ./pace
-import ./protocol { Query, Request }
+import ./requests { Query, Request }
 import ./search { Search }
 import ./state { database, Room, State }
 import ./window { Window }
@@ -34,7 +35,7 @@ pub fn handle_connection(edit connection: Connection, room: Room) {
       continue
     }
 
-    request = protocol.parse_request(line, Clock.now()) catch refusal {
+    request = requests.parse_request(line, Clock.now()) catch refusal {
       connection.send("error {refusal.text}\n")
       if refusal is :unknown_command { return }  // It may be speaking another protocol.
       continue
@@ -59,7 +60,7 @@ fn send_answer(edit connection: Connection, request: Request, state: State, room
     :search(wanted) => send_search(edit connection, edit answer, state, wanted)
     :count(field, filters) => send_counts(edit connection, edit answer, state, field, filters)
     :hosts => send_hosts(edit connection, edit answer, state)
-    :status => answer.lines.add(protocol.status_lines(state, room))
+    :status => answer.lines.add(answers.status_lines(state, room))
   }
 
   connection.send("{answer.lines}end\n")
@@ -81,7 +82,7 @@ fn send_runs(edit connection: Connection, edit answer: Answer, state: State, que
   for row in runs.from((query.host, query.window.since)) {
     run = row.value()
     if query.window.matches(run.message.severity, run.tally) {
-      answer.lines.add(protocol.run_line(run))
+      answer.lines.add(answers.run_line(run))
     }
 
     answer.finish_row(edit connection)
@@ -106,7 +107,7 @@ fn send_search(edit connection: Connection, edit answer: Answer, state: State, w
   pace.while_memory_lasts(found.bytes(), () => {
     while found.take_earliest() is some(next) {
       run = state.runs.rows.get(next.key) else panic("a snapshot keeps its runs")
-      answer.lines.add(protocol.run_line_with_host(run))
+      answer.lines.add(answers.run_line_with_host(run))
       answer.finish_row(edit connection)
     }
   })
@@ -125,7 +126,7 @@ fn send_counts(
   var ranking = counted.ranked()
   pace.while_memory_lasts(bytes, () => {
     while ranking.take_highest() is some((value, totals)) {
-      answer.lines.add(protocol.count_line(field, value, totals))
+      answer.lines.add(answers.count_line(field, value, totals))
       answer.finish_row(edit connection)
     }
   })
@@ -145,7 +146,7 @@ type Answer { lines: Text = "", rows_read: Int = 0 }
 
 fn Answer.add_discard(edit self, label: Str, discard: Discard, window: Window) {
   if window.matches(discard.severity, discard.tally) {
-    @lines.add(protocol.discard_line(label, discard))
+    @lines.add(answers.discard_line(label, discard))
   }
 }
 
@@ -157,7 +158,7 @@ fn Answer.add_unattributed(edit self, state: State, window: Window) {
 fn Answer.add_all_discards(edit self, state: State, filters: Filters) {
   @add_unattributed(state, filters.window)
   for total in search.sum_discards(state.discards, filters) {
-    if total is some(discard) { @lines.add(protocol.discard_line("discarded", discard)) }
+    if total is some(discard) { @lines.add(answers.discard_line("discarded", discard)) }
   }
 }
 

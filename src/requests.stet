@@ -1,15 +1,11 @@
-// What readers may ask, and the lines that answer them. README.md describes both.
+// Reads a reader's request. README.md says what they may ask.
 import addr
 import time
-import ./counts { Field, Totals }
-import ./discards { Discard }
+import ./counts { Field }
 import ./filters { Filters }
-import ./message { address_text, Facility, host_name, Severity, shown }
+import ./message { address_text, Facility, host_name, Severity }
 import ./pattern { Pattern }
-import ./runs { Run }
 import ./search { Limit, Search }
-import ./state { Room, State }
-import ./tally { Tally }
 import ./window { Window }
 
 pub data Query { host: Text, window: Window = Window {} }
@@ -169,40 +165,4 @@ fn parse_time(value: [u8], now: Moment) -> Moment? {
   }
 
   now - unit * (try value[..value.size - 1].parse_size_clamped())
-}
-
-pub fn run_line(run: Run) -> Text { "run {run_fields(run)}\n" }
-
-pub fn run_line_with_host(run: Run) -> Text { "run {run.message.host} {run_fields(run)}\n" }
-
-fn run_fields(run: Run) -> Text {
-  message = run.message
-  fields = [message.app, message.process, message.message_id, message.structured_data].map(
-    field => shown(field)
-  )
-  origin = "{message.facility.name} {message.sender} {fields.join(" ")}"
-  ending = if message.is_truncated { `\...` } else { "" }
-  "{tally_fields(run.tally)} {message.severity.name} {origin} {message.text}{ending}"
-}
-
-pub fn discard_line(label: Str, discard: Discard) -> Text {
-  "{label} {tally_fields(discard.tally)} {discard.severity.name}\n"
-}
-
-pub fn count_line(field: Field, value: Str, totals: Totals) -> Text {
-  discarded = if field is :host { "{totals.discarded}" } else { "-" }
-  "count {value} {totals.runs} {totals.messages} {discarded}\n"
-}
-
-pub fn status_lines(state: State, room: Room) -> Text {
-  """
-    received {state.received}
-    runs {state.runs.rows.size()}
-    bytes {state.runs.used_bytes} of {room.runs}
-
-    """
-}
-
-fn tally_fields(tally: Tally) -> Text {
-  "{time.format(tally.first)} {time.format(tally.last)} {tally.count}"
 }
