@@ -66,6 +66,7 @@ test "any text comes through quotes unchanged" (text: Text) {
 expect parse("search web1") fails :bad_search_filter
 expect parse("search web1 app=a") fails :bad_search_filter
 expect parse("search =a") fails :bad_search_filter
+expect parse("search level=") fails :bad_value
 expect parse("search app= host=a") fails :bad_value
 expect parse(`search app=""`) fails :bad_value
 expect parse(concat(["search app=", [0xe9]])) fails :bad_value
@@ -87,4 +88,12 @@ expect parse("search last=1000000") == :search(Search { last: 1_000_000 })
 test "`last` is given once, and is from 1 to a million" {
   last = each("0", "1000001", "-1", "+1", "1e3", "9".repeat(30), "1 last=1")
   expect parse("search last={last}") fails :bad_last
+}
+
+test "a count refuses a good `last` only if nothing else is wrong with it" {
+  expect parse("count host last=1 app=a") fails :bad_last
+  expect parse("count host last=1 facility=nope") fails :bad_facility
+  expect parse("count host last=1 since=1h until=2h") fails :backward_range
+  expect parse("count host last=0 facility=nope") fails :bad_last
+  expect parse("count host last=1 last=1 facility=nope") fails :bad_last
 }
