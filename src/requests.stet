@@ -37,7 +37,7 @@ pub table Refusal   | text: Str {
 
 // An age counts back from `now`.
 pub fn parse_request(line: [u8], now: Moment) -> Request fails Refusal {
-  (command, rest) = cut_word(line.trim_start())
+  (command, rest) = cut_token(line.trim_start())
   match command.utf8_lossy() {
     "history" => :history(parse_query(rest.words().list(), now))
     "discarded" => :discarded(parse_query(rest.words().list(), now))
@@ -49,13 +49,14 @@ pub fn parse_request(line: [u8], now: Moment) -> Request fails Refusal {
   }
 }
 
+// Unlike `parse_filters`, this gives quotes no meaning, so it refuses `severity="error"`.
 fn parse_query(words: [[u8]], now: Moment) -> Query fails Refusal {
   host = words.first() else fail :bad_host
   var query = Query { host: host_name(host) else fail :bad_host }
   for word in words[1..] {
-    (name, given) = word.cut('=')
-    value = given else fail :bad_filter
-    if not narrow(edit query.window, name, value, now) { fail :bad_filter }
+    (name, value) = word.cut('=')
+    filter = WindowFilter.from_name(name.utf8_lossy()) else fail :bad_filter
+    narrow(edit query.window, filter, value else fail :bad_filter, now)
   }
 
   if query.window.is_backward() { fail :backward_range }
@@ -63,40 +64,58 @@ fn parse_query(words: [[u8]], now: Moment) -> Query fails Refusal {
 }
 
 fn parse_search(bytes: [u8], now: Moment) -> Search fails Refusal {
-  var wanted = Search {}, rest = bytes
+  (filters, last) = parse_filters(bytes, now)
+  Search { filters, last }
+}
+
+fn parse_count(bytes: [u8], now: Moment) -> Request fails Refusal {
+  (name, rest) = cut_token(bytes)
+  field = Field.from_name(name.utf8_lossy()) else fail :bad_field
+
+  // A count takes no `last`, but a fault in any other filter is reported first.
+  (filters, none) = parse_filters(rest, now) else fail :bad_last
+  :count(field, filters)
+}
+
+// Reads the filters that a search and a count share, and any `last` among them. A value may be in
+// quotes, which `parse_query` doesn't allow.
+fn parse_filters(bytes: [u8], now: Moment) -> (Filters, Limit?) fails Refusal {
+  var filters = Filters {}, last: Limit? = none, rest = bytes
   while not rest.is_empty() {
-    edit filters = wanted.filters
     (name, after_name) = rest.cut('=')
     (value, after_value) = cut_value(after_name else fail :bad_search_filter)
-    match name.utf8_lossy() {
-      "host" => filters.hosts.push(parse_host_pattern(value))
-      "app" => filters.apps.push(Pattern(value))
-      "sender" => filters.senders.push(parse_network(value) else fail :bad_sender)
-      "facility" => filters.facilities.push(Facility.from_name(value) else fail :bad_facility)
-      "has" => filters.has.push(value.lower_ascii())
-      "lacks" => filters.lacks.push(value.lower_ascii())
-      "last" if wanted.last is not none => fail :bad_last
-      "last" => wanted.last = some(parse_limit(value) else fail :bad_last)
-      else => if not narrow(edit filters.window, name, value, now) { fail :bad_search_filter }
+    if name == "last" {
+      if last is not none { fail :bad_last }
+      last = some(parse_limit(value) else fail :bad_last)
+    } else {
+      add_filter(edit filters, name.utf8_lossy(), value, now)
     }
 
     rest = after_value
   }
 
-  if wanted.filters.window.is_backward() { fail :backward_range }
-  wanted
+  if filters.window.is_backward() { fail :backward_range }
+  (filters, last)
 }
 
-fn parse_count(bytes: [u8], now: Moment) -> Request fails Refusal {
-  (name, rest) = cut_word(bytes)
-  field = Field.from_name(name.utf8_lossy()) else fail :bad_field
-  Search { filters, last } = parse_search(rest, now)
-  if last is not none { fail :bad_last }
-  :count(field, filters)
+fn add_filter(edit filters: Filters, name: Str, value: Str, now: Moment) fails Refusal {
+  match name {
+    "host" => filters.hosts.push(parse_host_pattern(value))
+    "app" => filters.apps.push(Pattern(value))
+    "sender" => filters.senders.push(parse_network(value) else fail :bad_sender)
+    "facility" => filters.facilities.push(Facility.from_name(value) else fail :bad_facility)
+    "has" => filters.has.push(value.lower_ascii())
+    "lacks" => filters.lacks.push(value.lower_ascii())
+    else => {
+      filter = WindowFilter.from_name(name) else fail :bad_search_filter
+      narrow(edit filters.window, filter, value, now)
+    }
+  }
 }
 
-// Returns the first word, and what follows the spaces after it.
-fn cut_word(bytes: [u8]) -> ([u8], [u8]) {
+// Returns what comes before the first whitespace of any kind, and what follows all of that
+// whitespace.
+fn cut_token(bytes: [u8]) -> ([u8], [u8]) {
   end = bytes.find_where(byte => byte.is_space()) else bytes.size
   (bytes[..end], bytes[end..].trim_start())
 }
@@ -106,8 +125,8 @@ fn cut_value(bytes: [u8]) -> (Text, [u8]) fails Refusal {
   (value, rest) = if bytes.strip_prefix(`"`) is some(inside) {
     cut_quoted(inside)
   } else {
-    (word, after_word) = cut_word(bytes)
-    (copy word, after_word)
+    (token, after_token) = cut_token(bytes)
+    (copy token, after_token)
   }
 
   if value.is_empty() { fail :bad_value }
@@ -125,7 +144,7 @@ fn cut_quoted(inside: [u8]) -> (List<u8>, [u8]) fails Refusal {
     value.push('"')
   }
 
-  (attached, after_value) = cut_word(rest)
+  (attached, after_value) = cut_token(rest)
   if not attached.is_empty() { fail :text_after_quote }
   (value, after_value)
 }
@@ -142,16 +161,14 @@ fn parse_network(value: Str) -> addr.Net? {
   addr.parse_net(address_text(address))
 }
 
-// Returns false if `name` isn't one of a window's filters.
-fn narrow(edit window: Window, name: [u8], value: [u8], now: Moment) -> Bool fails Refusal {
-  match name.utf8_lossy() {
-    "since" => window.since = parse_time(value, now) else fail :bad_time
-    "until" => window.until = some(parse_time(value, now) else fail :bad_time)
-    "severity" => window.severity = Severity.from_name(value.utf8_lossy()) else fail :bad_severity
-    else => return false
-  }
+type WindowFilter = since | until | severity
 
-  true
+fn narrow(edit window: Window, filter: WindowFilter, value: [u8], now: Moment) fails Refusal {
+  match filter {
+    :since => window.since = parse_time(value, now) else fail :bad_time
+    :until => window.until = some(parse_time(value, now) else fail :bad_time)
+    :severity => window.severity = Severity.from_name(value.utf8_lossy()) else fail :bad_severity
+  }
 }
 
 // Reads a timestamp, or an age such as "15m".
