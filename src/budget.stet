@@ -1,10 +1,9 @@
-// Divides up the disk budget.
+// Divides up the disk budget, and works out the memory that goes with it.
 //
 // The store appends each change to a journal, and now and then rewrites that as a second file with
 // just the rows that are left. Both files are on disk meanwhile, and in the worst case they're the
 // same size. So the journal may grow to two fifths of the budget, and the rows to half of that. The
 // last fifth covers the batch that takes the journal over its limit.
-import runtime
 import settings
 import ./state { Room }
 
@@ -41,18 +40,6 @@ pub fn datagram_room(budget: Budget) -> Size {
 // The store holds its rows in memory too, and refuses even an error once memory is short. This
 // allows for rows at twice their stored size, a full inbox, and what the connections hold.
 pub fn memory_needed(budget: Budget) -> Int { budget + (128 << 20) }
-
-// The store begins to refuse messages at three quarters of the limit, so this leaves time to act.
-pub fn is_memory_short() -> Bool { is_over_half(runtime.read(:memory_long_lived)) }
-
-// The same, but this also counts what connections hold, such as the answers that they've gathered.
-pub fn is_memory_short_for_answers() -> Bool {
-  is_memory_short() or is_over_half(runtime.read(:memory))
-}
-
-fn is_over_half(memory: Int?) -> Bool {
-  runtime.read(:memory_limit) is some(limit) and memory is some(used) and used > limit / 2
-}
 
 expect parse("32M") == 32 << 20
 expect parse("31M") is none

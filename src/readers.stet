@@ -1,9 +1,7 @@
 // Answers readers. Each answer comes from one snapshot of what's on disk.
 import net
-import tasks
 import server/listener { Connection }
 import ./answers
-import ./budget
 import ./counts { Field }
 import ./discards { Discard }
 import ./filters { Filters }
@@ -42,10 +40,7 @@ pub fn handle_connection(edit connection: Connection, room: Room) {
     }
 
     state = database.state()
-    tasks.cancel_when(
-      () => send_answer(edit connection, request, state, room),
-      () => wait_until_too_costly(state.received),
-    )
+    pace.holding_snapshot(state.received, () => send_answer(edit connection, request, state, room))
   }
 }
 
@@ -64,14 +59,6 @@ fn send_answer(edit connection: Connection, request: Request, state: State, room
   }
 
   connection.send("{answer.lines}end\n")
-}
-
-// A snapshot keeps rows in memory that the store has since dropped. A reader can ask again, but a
-// sender can't, so an answer from an outdated snapshot gives way before memory runs out.
-fn wait_until_too_costly(received_in_snapshot: Int) {
-  while tasks.sleep(pace.memory_check_interval) is :woke {
-    if database.state().received != received_in_snapshot and budget.is_memory_short() { return }
-  }
 }
 
 // An answer that's cut short has no "end" line, so there's nothing more to say.
@@ -104,7 +91,7 @@ fn send_search(edit connection: Connection, edit answer: Answer, state: State, w
     answer.lines.add("omitted {found.omitted_runs} {found.omitted_messages}\n")
   }
 
-  pace.while_memory_lasts(found.bytes(), () => {
+  pace.holding_gathered(found.bytes(), () => {
     while found.take_earliest() is some(next) {
       run = state.runs.rows.get(next.key) else panic("a snapshot keeps its runs")
       answer.lines.add(answers.run_line_with_host(run))
@@ -124,7 +111,7 @@ fn send_counts(
   counted = counts.count(state, field, filters)
   bytes = counted.bytes
   var ranking = counted.ranked()
-  pace.while_memory_lasts(bytes, () => {
+  pace.holding_gathered(bytes, () => {
     while ranking.take_highest() is some((value, totals)) {
       answer.lines.add(answers.count_line(field, value, totals))
       answer.finish_row(edit connection)
