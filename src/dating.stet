@@ -25,16 +25,13 @@ fn infer_date(month: time.Month, day: Int, today: time.Date) -> time.Date? {
   time.Date.of(infer_year(month, today), month, day)
 }
 
-// The zone that a timestamp names. A name such as CST is ambiguous, so it doesn't change the time.
-pub type ZoneName = absent | utc | ambiguous(List<u8>)
-
 // What an old-style timestamp says. The day may be one that the month doesn't have.
 pub data Stamp {
   year: Int? = none,
   month: time.Month,
   day: Int,
   time: time.TimeOfDay,
-  zone_name: ZoneName,
+  is_utc: Bool,  // The name of any other zone, such as CST, is ambiguous and isn't used.
   is_clock_unset: Bool = false,
 }
 
@@ -42,7 +39,7 @@ pub data Stamp {
 // and otherwise the local ones. If they skipped it, it's only near.
 pub spec fn Stamp.is_at(self, moment: Moment, year: Int, local_zone: Zone) -> Bool {
   date = time.Date.of(year, @month, @day) else return false
-  if @zone_name is :utc { return moment == date.at(@time) }
+  if @is_utc { return moment == date.at(@time) }
 
   local = zone.LocalTime { date, time: @time }
   local.is_near(moment)
@@ -60,7 +57,7 @@ pub spec fn year_just_ended(now: Moment, local_zone: Zone) -> Int? {
 // The moment that a stamp with no year stands for, if it says UTC, isn't dated on arrival, and the
 // inferred year has its day.
 pub spec fn Stamp.utc_moment(self, local_zone: Zone, now: Moment) -> Moment? {
-  if @year is not none or @zone_name is not :utc { return none }
+  if @year is not none or not @is_utc { return none }
   if @is_dated_on_arrival(local_zone, now) { return none }
   year = infer_year(@month, local_zone.to_local(now).date)
   (try time.Date.of(year, @month, @day)).at(@time)
@@ -109,7 +106,7 @@ pub fn Stamp.moment(self, local_zone: Zone, now: Moment) -> Moment? {
 
   // The rule for December holds even if the clock isn't set (NOTES.md, 3).
   if @is_clock_unset and not @is_in_december_just_ended(local_zone, now) { return now }
-  if @zone_name is :utc { return date.at(@time) }
+  if @is_utc { return date.at(@time) }
   moment_of(zone.LocalTime { date, time: @time }, local_zone, now)
 }
 

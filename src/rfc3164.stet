@@ -9,7 +9,7 @@
 import addr
 import time
 import zone { Zone }
-import ./dating { Stamp, year_just_ended, ZoneName }
+import ./dating { Stamp, year_just_ended }
 import ./message { Event, host_name }
 import ./printable { escape, is_printable }
 
@@ -41,9 +41,8 @@ spec fn unmarked_stamp(body: [u8]) -> Stamp? {
   clock = body[7..15]
   if digits.has(' ') or clock.has(' ') or not clock[7].is_digit() { return none }
   day = try digits.parse_digits(10)
-  zone_name: ZoneName = if says_utc(body[16..]) { :utc } else { :absent }
   if 1 <= day <= 31 {
-    Stamp { month, day, time: try time.TimeOfDay.parse(clock), zone_name }
+    Stamp { month, day, time: try time.TimeOfDay.parse(clock), is_utc: says_utc(body[16..]) }
   } else {
     none
   }
@@ -59,10 +58,10 @@ pub spec fn usual_stamp(body: [u8]) -> Stamp? {
 pub proof fn usual_stamps_are_covered() {
   claim usual_stamp("Dec 31 23:59:58 gate up") is some(stamp)
     and (stamp.month, stamp.day) == (12, 31)
-    and stamp.zone_name is :absent
+    and not stamp.is_utc
   claim usual_stamp("Dec  1 00:00:00 gate up") is some(stamp)
     and (stamp.month, stamp.day) == (12, 1)
-  claim usual_stamp("Jan  6 09:00:00 UTC: up") is some(stamp) and stamp.zone_name is :utc
+  claim usual_stamp("Jan  6 09:00:00 UTC: up") is some(stamp) and stamp.is_utc
   claim usual_stamp("*Mar  1 00:00:41 gate up") is some(stamp) and stamp.is_clock_unset
 }
 
@@ -86,28 +85,29 @@ pub fn parse(body: [u8], take event: Event, local_zone: Zone) -> Event {
     result.time == old event.time
   }
 
+  // With no router's header, a word such as "CRON:" is likelier to be the app than a zone's name.
+  claim if cut_router_header(body).0 is none {
+    result.message.structured_data == old event.message.structured_data
+  }
+
   var rest = body
+  (header, after_header) = cut_router_header(body)
 
-  // With no timestamp, the first word is likelier to be text than a host (RFC 3164, 4.3.2).
-  if cut_timestamp(rest, event.time, local_zone) is some((stated, zone_name, after_stamp)) {
+  // With no timestamp, the first words are likelier to be text than a header or a host (RFC 3164,
+  // 4.3.2).
+  if cut_timestamp(after_header, event.time, local_zone) is some((stated, ending, after_stamp)) {
     event.time = stated
-    (word, after_word) = cut_word(after_stamp)
-    if zone_name is :absent and parse_host(word) is some(host) {
-      event.message.host = host
-      rest = after_word
-    } else {
-      rest = after_stamp
-    }
-  } else if cut_router_header(rest) is some((router, after_header))
-      and cut_timestamp(after_header, event.time, local_zone, is_behind_header: true)
-        is some((stated, zone_name, after_stamp)) {
-    event.time = stated
-    if router is some(host) { event.message.host = host }
-    if zone_name is :ambiguous(name) {
-      event.message.structured_data = escape(concat([`[clock zone="`, name, `"]`]))
-    }
-
     rest = after_stamp
+    if header is some(router) {
+      if router.host is some(host) { event.message.host = host }
+      if ending is :open and cut_zone_name(rest) is some((name, after_name)) {
+        event.message.structured_data = escape(concat([`[clock zone="`, name, `"]`]))
+        rest = after_name
+      }
+    } else if ending is not :utc and cut_host(rest) is some((host, after_host)) {
+      event.message.host = host
+      rest = after_host
+    }
   }
 
   (tag, after_tag) = cut_word(rest)
@@ -134,21 +134,23 @@ fn cut_word(bytes: [u8]) -> ([u8], [u8]) {
   (word, rest else bytes[..0])
 }
 
-// Returns the router's name, if it gives one, and what follows the header. The counters aren't part
-// of the message, since they change with each repeat.
-//
-// Only the first counter's colon has to be there. It's what tells this from an app whose text
-// begins with a date.
-fn cut_router_header(bytes: [u8]) -> (Text?, [u8])? {
-  claim if result is some((some(host), _)) { is_printable(host) }
+// The counters aren't kept, since they change with each repeat.
+data RouterHeader { host: Text? }
 
-  var rest = try strip_counter(bytes), router: Text? = none
+// If there's no header, this returns all of `bytes`. Only the first counter's colon has to be
+// there. It's what tells a header from an app whose text begins with a date.
+fn cut_router_header(bytes: [u8]) -> (RouterHeader?, [u8]) {
+  claim if result.0 is some(header) and header.host is some(host) { is_printable(host) }
+  claim if usual_stamp(bytes) is not none { result.0 is none and result.1 == bytes }
+
+  var rest = strip_counter(bytes) else return (none, bytes)
+  var header = RouterHeader { host: none }
   if cut_label(rest) is some((word, after_word)) and parse_host(word) is some(host) {
-    router = host
+    header.host = host
     rest = after_word
   }
 
-  (router, strip_counter(rest) else rest)
+  (header, strip_counter(rest) else rest)
 }
 
 fn strip_counter(bytes: [u8]) -> [u8]? {
@@ -164,26 +166,27 @@ fn cut_label(bytes: [u8]) -> ([u8], [u8])? {
 
 fn is_all_digits(word: [u8]) -> Bool { word.all(byte => byte.is_digit()) }
 
-fn cut_timestamp(
-  bytes: [u8],
-  now: Moment,
-  local_zone: Zone,
-  is_behind_header: Bool = false,
-) -> (Moment, ZoneName, [u8])? {
-  if cut_stamp(bytes, is_behind_header) is some((stamp, rest)) {
-    return (try stamp.moment(local_zone, now), stamp.zone_name, rest)
+// How a timestamp ends, which limits what the next word can be.
+type Ending =
+  | open    // with the time of day, so a zone's name may follow
+  | closed  // with a colon or an offset, so a word such as "OSPF:" after it is the app
+  | utc     // with "UTC:" or "GMT:", which no host follows
+
+fn cut_timestamp(bytes: [u8], now: Moment, local_zone: Zone) -> (Moment, Ending, [u8])? {
+  if cut_stamp(bytes) is some((stamp, ending, rest)) {
+    return (try stamp.moment(local_zone, now), ending, rest)
   }
 
   // Relays such as rsyslog put an RFC 3339 time in an old-style header.
   (first, rest) = cut_word(bytes)
-  (try time.parse(first), :absent, rest)
+  (try time.parse(first), :closed, rest)
 }
 
-fn cut_stamp(bytes: [u8], is_behind_header: Bool) -> (Stamp, [u8])? {
-  claim if not is_behind_header and usual_stamp(bytes) is some(stamp) {
-    result is some((found, rest))
+fn cut_stamp(bytes: [u8]) -> (Stamp, Ending, [u8])? {
+  claim if usual_stamp(bytes) is some(stamp) {
+    result is some((found, ending, rest))
       and found == stamp
-      and (stamp.zone_name is :utc or rest == bytes[if stamp.is_clock_unset { 17 } else { 16 }..])
+      and (ending, rest) == cut_utc(bytes[if stamp.is_clock_unset { 17 } else { 16 }..])
   }
 
   (leading_year, after_year) = cut_year(bytes)
@@ -203,11 +206,10 @@ fn cut_stamp(bytes: [u8], is_behind_header: Bool) -> (Stamp, [u8])? {
 
   prove if usual_stamp(bytes) is not none { clock == plain[7..15] and after_clock == plain[16..] }
 
-  // A colon ends the timestamp, so a word such as "OSPF:" after it is the app.
-  (zone_name, rest) = if clock.ends_with(":") {
-    (ZoneName.absent, after_clock)
+  (ending, rest) = if clock.ends_with(":") {
+    (Ending.closed, after_clock)
   } else {
-    cut_zone_name(after_clock, is_behind_header)
+    cut_utc(after_clock)
   }
 
   stamp = Stamp {
@@ -215,11 +217,11 @@ fn cut_stamp(bytes: [u8], is_behind_header: Bool) -> (Stamp, [u8])? {
     month,
     day: try day.parse_digits(10),
     time: try time.TimeOfDay.parse(clock.strip_suffix(":") else clock),
-    zone_name,
+    is_utc: ending is :utc,
     is_clock_unset: marked_month.starts_with("*"),
   }
 
-  (stamp, rest)
+  (stamp, ending, rest)
 }
 
 fn parse_month(word: [u8]) -> time.Month? {
@@ -238,19 +240,22 @@ fn cut_year(bytes: [u8]) -> (Int?, [u8]) {
   }
 }
 
-// If the first word isn't a zone's name, this returns all of `bytes`. With no router's header, a
-// word such as "CRON:" is likelier to be the app.
-fn cut_zone_name(bytes: [u8], is_behind_header: Bool) -> (ZoneName, [u8]) {
+// If the first word isn't "UTC:" or "GMT:", this returns all of `bytes`.
+fn cut_utc(bytes: [u8]) -> (Ending, [u8]) {
   claim (result.0 is :utc) == says_utc(bytes)
-  claim is_behind_header or result.0 is not :ambiguous(_)
 
-  (word, rest) = cut_label(bytes) else return (:absent, bytes)
-  if word == "UTC" or word == "GMT" { return (:utc, rest) }
-  if is_behind_header and 2 <= word.size <= 7 and word.all(byte => byte is 'A'..='Z') {
-    (:ambiguous(word), rest)
-  } else {
-    (:absent, bytes)
-  }
+  (word, rest) = cut_label(bytes) else return (:open, bytes)
+  if word == "UTC" or word == "GMT" { (:utc, rest) } else { (:open, bytes) }
+}
+
+fn cut_zone_name(bytes: [u8]) -> ([u8], [u8])? {
+  (word, rest) = try cut_label(bytes)
+  if 2 <= word.size <= 7 and word.all(byte => byte is 'A'..='Z') { (word, rest) } else { none }
+}
+
+fn cut_host(bytes: [u8]) -> (Text, [u8])? {
+  (word, rest) = cut_word(bytes)
+  (try parse_host(word), rest)
 }
 
 // The host may be missing, so this takes only a word that looks like a usual name or an address.
