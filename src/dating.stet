@@ -54,11 +54,9 @@ pub spec fn year_just_ended(now: Moment, local_zone: Zone) -> Int? {
   if today.month == 1 and today.year > 1 { today.year - 1 } else { none }
 }
 
-// The moment that a stamp with no year stands for, if it says UTC, isn't dated on arrival, and the
-// inferred year has its day.
+// The moment that a stamp with no year states, if it says UTC and the inferred year has its day.
 pub spec fn Stamp.utc_moment(self, local_zone: Zone, now: Moment) -> Moment? {
   if @year is not none or not @is_utc { return none }
-  if @is_dated_on_arrival(local_zone, now) { return none }
   year = infer_year(@month, local_zone.to_local(now).date)
   (try time.Date.of(year, @month, @day)).at(@time)
 }
@@ -104,7 +102,7 @@ pub fn Stamp.moment(self, local_zone: Zone, now: Moment) -> Moment? {
     try infer_date(@month, @day, local_zone.to_local(now).date)
   }
 
-  // The rule for December holds even if the clock isn't set (NOTES.md, 3).
+  // A December message received in January is in the year just ended, even if its clock isn't set.
   if @is_clock_unset and not @is_in_december_just_ended(local_zone, now) { return now }
   if @is_utc { return date.at(@time) }
   moment_of(zone.LocalTime { date, time: @time }, local_zone, now)

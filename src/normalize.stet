@@ -1,7 +1,7 @@
 // Makes an Event of whatever a device sends. Nothing is refused: what can't be understood is kept
 // as text, under the sender's address and the time that it arrived.
 import zone { Zone }
-import ./dating
+import ./dating { Stamp }
 import ./message { Event, Facility, Message, Severity }
 import ./printable { is_printable }
 import ./rfc3164
@@ -17,14 +17,17 @@ const line_endings = ascii_set("\r\n\0")
 
 pub data Arrival { sender: Text, time: Moment, is_truncated: Bool = false }
 
-// Whether the frame's first `size` bytes are a priority, such as "<34>", or else there are none.
+// The size of the priority that the frame begins with, such as 4 for "<34>", or 0 if there's none.
+spec fn priority_size(frame: [u8]) -> Int {
+  [3, 4, 5].first_where(size => is_priority(frame, size)) else 0
+}
+
 spec fn is_priority(frame: [u8], size: Int) -> Bool {
-  size == 0
-    or (3 <= size <= frame.size
-      and frame[0] == '<'
-      and frame[size - 1] == '>'
-      and frame[1..size - 1].parse_digits(10) is some(code)
-      and code <= 191)
+  3 <= size <= frame.size
+    and frame[0] == '<'
+    and frame[size - 1] == '>'
+    and frame[1..size - 1].parse_digits(10) is some(code)
+    and code <= 191
 }
 
 spec fn without_line_endings(bytes: [u8]) -> [u8] {
@@ -32,45 +35,42 @@ spec fn without_line_endings(bytes: [u8]) -> [u8] {
   bytes[..last + 1]
 }
 
+spec fn body_of(frame: [u8]) -> [u8] { without_line_endings(frame[priority_size(frame)..]) }
+
+// The timestamp, if one in the usual layout comes first in the frame, apart from any priority.
+spec fn usual_stamp_in(frame: [u8]) -> Stamp? { rfc3164.usual_stamp(body_of(frame)) }
+
 // Returns none only if the frame has nothing in it but line endings.
 pub fn event_of(frame: [u8], arrival: Arrival, local_zone: Zone) -> Event? {
   // A December message received in January is dated to the year just ended.
-  claim every size in 0..=5 {
-    if is_priority(frame, size)
-        and rfc3164.usual_stamp(without_line_endings(frame[size..])) is some(stamp)
-        and stamp.month == 12
-        and dating.year_just_ended(arrival.time, local_zone) is some(year) {
-      result is some(event) and stamp.is_at(event.time, year, local_zone)
-    }
+  claim if usual_stamp_in(frame) is some(stamp)
+      and stamp.month == 12
+      and dating.year_just_ended(arrival.time, local_zone) is some(year) {
+    result is some(event) and stamp.is_at(event.time, year, local_zone)
   }
 
   // A time that says UTC isn't shifted, whatever the local zone is, unless it's dated on arrival.
-  claim every size in 0..=5 {
-    if is_priority(frame, size)
-        and rfc3164.usual_stamp(without_line_endings(frame[size..])) is some(stamp)
-        and stamp.utc_moment(local_zone, arrival.time) is some(moment) {
-      result is some(event) and event.time == moment
-    }
+  claim if usual_stamp_in(frame) is some(stamp)
+      and not stamp.is_dated_on_arrival(local_zone, arrival.time)
+      and stamp.utc_moment(local_zone, arrival.time) is some(moment) {
+    result is some(event) and event.time == moment
   }
 
   // Apart from December's, a message from a clock that isn't set is dated on arrival, in any zone.
-  claim every size in 0..=5 {
-    if is_priority(frame, size)
-        and rfc3164.usual_stamp(without_line_endings(frame[size..])) is some(stamp)
-        and stamp.is_dated_on_arrival(local_zone, arrival.time) {
-      result is some(event) and event.time == arrival.time
-    }
+  claim if usual_stamp_in(frame) is some(stamp)
+      and stamp.is_dated_on_arrival(local_zone, arrival.time) {
+    result is some(event) and event.time == arrival.time
   }
 
   claim if is_printable(arrival.sender) and result is some(event) { event.message.is_printable() }
 
   line = frame[..(try frame.find_last_where(byte => not line_endings.has(byte))) + 1]
   (priority, body) = cut_priority(line) else (default_priority, line)
-  prove every size in 0..=5 {
-    if is_priority(frame, size)
-        and rfc3164.usual_stamp(without_line_endings(frame[size..])) is not none {
-      body == without_line_endings(frame[size..]) and (body[0].is_letter() or body[0] == '*')
-    }
+
+  // The claims drop the priority first, and the code drops the line endings first. This step shows
+  // that both come to the same body, and that it can't begin with RFC 5424's "1 ".
+  prove if usual_stamp_in(frame) is not none {
+    body == body_of(frame) and (body[0].is_letter() or body[0] == '*')
   }
 
   defaults = Event {

@@ -76,6 +76,7 @@ pub fn parse(body: [u8], take event: Event, local_zone: Zone) -> Event {
   }
 
   claim if usual_stamp(body) is some(stamp)
+      and not stamp.is_dated_on_arrival(local_zone, old event.time)
       and stamp.utc_moment(local_zone, old event.time) is some(moment) {
     result.time == moment
   }
@@ -85,7 +86,8 @@ pub fn parse(body: [u8], take event: Event, local_zone: Zone) -> Event {
     result.time == old event.time
   }
 
-  // With no router's header, a word such as "CRON:" is likelier to be the app than a zone's name.
+  // Only a router's zone is noted. With no header, a word such as "CRON:" is likelier to be the
+  // app.
   claim if cut_router_header(body).0 is none {
     result.message.structured_data == old event.message.structured_data
   }
@@ -198,6 +200,9 @@ fn cut_stamp(bytes: [u8]) -> (Stamp, Ending, [u8])? {
   (day, after_day) = cut_word(after_month)
   (middle_year, after_date) = cut_year(after_day)
   (clock, after_clock) = cut_word(after_date)
+
+  // The claim finds each part by its position, and the code by cutting words. The prover can't
+  // match them all at once, so these steps do it for the month, the day and the time in turn.
   spec plain = bytes.strip_prefix("*") else bytes
   prove if usual_stamp(bytes) is not none { month_name == plain[..3] and after_month == plain[4..] }
   prove if usual_stamp(bytes) is not none {
