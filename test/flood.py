@@ -5,7 +5,7 @@ import signal
 import socket
 
 from harness import (
-    BUDGET, READERS, SYSLOG, ask, least_memory, running, start, wait_until_saved, within_budget,
+    BUDGET, SYSLOG, ask, begin, least_memory, running, start, wait_until_saved, within_budget,
 )
 
 
@@ -103,14 +103,6 @@ def check_queued_datagrams(folder):
         assert received == 1_000, f"{received} of 1000 datagrams were saved"
 
 
-def stalled_reader(request):
-    reader = socket.socket()
-    reader.setsockopt(socket.SOL_SOCKET, socket.SO_RCVBUF, 4096)
-    reader.connect(READERS)
-    reader.sendall(request.encode() + b"\n")
-    return reader
-
-
 def check_stalled_readers(folder, request, count, debug_message):
     """Each reader stops partway through an answer, whose runs the next `count` messages replace."""
     with running(folder), contextlib.ExitStack() as stack:
@@ -120,7 +112,7 @@ def check_stalled_readers(folder, request, count, debug_message):
             device.sendall(b"".join(debug_message(i) + b"\n" for i in numbers))
             device.sendall(b"<11>1 - gate - - - - fire\n")
             wait_until_saved((turn + 1) * (count + 1))
-            stack.enter_context(stalled_reader(request))
+            stack.enter_context(begin(request, buffer_size=4096))
         assert [line[3] for line in ask("history gate severity=error")] == ["50"]
 
 
@@ -132,7 +124,7 @@ def short(i):
     return (b"<15>1 - chatty - - - - %d" % i).ljust(1_200, b"x")
 
 
-def from_new_host(i):
+def with_longest_host(i):
     return b"<191>1 - %0255d - - - - x" % i
 
 
@@ -147,7 +139,7 @@ check_flood("smallest", BUDGET // 100, lambda i: b"<191>%d" % i)
 check_flood("largest", BUDGET // 30_000, lambda i: largest(i, b"x"))
 check_flood("escaped", BUDGET // 100_000, lambda i: largest(i, b"\xfb"))
 check_flood("repeated", BUDGET // 10_000, lambda i: largest(0, b"x"))
-check_flood("many-hosts", BUDGET // 500, from_new_host)
+check_flood("many-hosts", BUDGET // 500, with_longest_host)
 check_stalled_readers("stalled", "history chatty", BUDGET // 350_000, lambda i: largest(i, b"x"))
 check_stalled_readers("stalled-short", "history chatty", BUDGET // 8_000, short)
-check_stalled_readers("stalled-hosts", "hosts", BUDGET // 4_000, from_new_host)
+check_stalled_readers("stalled-hosts", "hosts", BUDGET // 4_000, with_longest_host)

@@ -41,20 +41,29 @@ def running(folder, budget=BUDGET):
         server.wait()
 
 
+def begin(request, buffer_size=32 << 10):
+    """Sends a request, and reads none of its answer, so a long one stalls once the buffer is full."""
+    reader = socket.socket()
+    reader.settimeout(60)
+    reader.setsockopt(socket.SOL_SOCKET, socket.SO_RCVBUF, buffer_size)
+    reader.connect(READERS)
+    reader.sendall(request.encode() + b"\n")
+    return reader
+
+
 def ask(request):
     """Returns the words of each line of the answer."""
-    with socket.create_connection(READERS, timeout=60) as connection:
-        connection.sendall(request.encode() + b"\n")
+    with begin(request) as reader, reader.makefile("rb") as stream:
         lines = []
-        for line in connection.makefile("rb"):
+        for line in stream:
             if line == b"end\n":
                 return lines
             lines.append(line.decode().split())
-    raise AssertionError(f"the answer to {request} was cut short")
+    raise AssertionError(f"the answer to {request[:40]} was cut short")
 
 
-def wait_until_saved(count):
-    deadline = time.monotonic() + 120
+def wait_until_saved(count, seconds=120):
+    deadline = time.monotonic() + seconds
     while (received := int(ask("status")[0][1])) != count:
         assert time.monotonic() < deadline, f"{received} of {count} messages were saved"
         time.sleep(0.05)

@@ -1,54 +1,12 @@
 #!/usr/bin/env python3
-"""Puts the heaviest searches and counts to the built server, with the least memory that it allows.
-
-PROGRAM is the server, and PORT and the port after it are free.
-"""
+"""Puts the heaviest searches and counts to the built server, with the least memory that it allows."""
 import contextlib
-import os
 import select
 import socket
-import subprocess
-import time
 
-PROGRAM, PORT = os.environ["PROGRAM"], int(os.environ["PORT"])
-SYSLOG, READERS = ("127.0.0.1", PORT), ("127.0.0.1", PORT + 1)
+from harness import FIRE, SYSLOG, ask, begin, running, wait_until_saved
 
-
-@contextlib.contextmanager
-def running(folder, budget_mb=32):
-    arguments = f"--listen 127.0.0.1:{PORT} --read-port {PORT + 1} --data {folder}"
-    server = subprocess.Popen(
-        [PROGRAM, *arguments.split(), "--budget", f"{budget_mb}M"],
-        stdout=subprocess.PIPE,
-        env={"STET_MEMORY": f"{budget_mb + 128}M", "BACKUP_SENT": "none"},
-    )
-    try:
-        assert server.stdout.readline() and server.stdout.readline(), "the server didn't start"
-        yield
-    finally:
-        server.kill()
-        server.wait()
-
-
-def begin(request):
-    """Sends a request, and reads none of its answer."""
-    reader = socket.socket()
-    reader.settimeout(60)
-    reader.setsockopt(socket.SOL_SOCKET, socket.SO_RCVBUF, 32 << 10)
-    reader.connect(READERS)
-    reader.sendall(request.encode() + b"\n")
-    return reader
-
-
-def ask(request):
-    """Returns the words of each line of the answer."""
-    with begin(request) as reader, reader.makefile("rb") as stream:
-        lines = []
-        for line in stream:
-            if line == b"end\n":
-                return lines
-            lines.append(line.decode().split())
-    raise AssertionError(f"the answer to {request[:40]} was cut short")
+SMALLEST_BUDGET = 32 << 20  # The sizes here depend on it, so BUDGET_MB doesn't apply.
 
 
 def save(by_tcp, by_udp=()):
@@ -58,10 +16,7 @@ def save(by_tcp, by_udp=()):
             device.sendto(message, SYSLOG)
     with socket.create_connection(SYSLOG, timeout=60) as device:
         device.sendall(b"".join(message + b"\n" for message in by_tcp))
-    deadline = time.monotonic() + 60
-    while (received := int(ask("status")[0][1])) != expected:
-        assert time.monotonic() < deadline, f"{received} of {expected} messages were saved"
-        time.sleep(0.02)
+    wait_until_saved(expected, seconds=60)
 
 
 def with_largest_app(i, filler):
@@ -74,11 +29,10 @@ def longest(request, word):
 
 def check_heavy_requests(folder, request):
     """Senders and light readers are all served before any of a crowd of heavy requests is."""
-    with running(folder, budget_mb=128), contextlib.ExitStack() as stack:
+    with running(folder, 128 << 20), contextlib.ExitStack() as stack:
         save([with_largest_app(i, b"\xaa") for i in range(80)])
         crowd = [stack.enter_context(begin(request)) for _ in range(60)]
-        fire = b"<11>1 - gate - - - - fire"
-        save([fire] * 100, by_udp=[fire] * 100)
+        save([FIRE] * 100, by_udp=[FIRE] * 100)
         assert [line[4] for line in ask("search has=fire")] == ["200"]
         assert ask("count host host=g*") == [["count", "gate", "1", "200", "0"]]
         assert not select.select(crowd, [], [], 0)[0], "the others waited for a heavy request"
@@ -86,7 +40,7 @@ def check_heavy_requests(folder, request):
 
 def check_stalled_readers(folder, request, count, message):
     """A crowd asks at once, and more stall one by one, with no new message to outdate them."""
-    with running(folder), contextlib.ExitStack() as stack:
+    with running(folder, SMALLEST_BUDGET), contextlib.ExitStack() as stack:
         save([message(i) for i in range(count)])
         whole = ask(request)
         for crowd in [18] + [1] * 18:  # Only 40 readers fit in this memory.
@@ -94,14 +48,14 @@ def check_stalled_readers(folder, request, count, message):
                 assert select.select([reader], [], [], 60)[0], "a reader got no answer"
         assert ask(request) == whole
 
-        save([message(count + i) for i in range(count)] + [b"<11>1 - gate - - - - fire"])
+        save([message(count + i) for i in range(count)] + [FIRE])
         assert [line[-1] for line in ask("search severity=error")] == ["fire"]
 
 
 def check_full_store(folder):
     """The store is full of the smallest runs, and each has a host and an app of its own."""
-    with running(folder):
-        save([from_new_host(i) for i in range(50_000)])
+    with running(folder, SMALLEST_BUDGET):
+        save([with_own_host_and_app(i) for i in range(50_000)])
         stored = int(ask("status")[1][1])
         unattributed, discarded, omitted, _ = ask("search last=1")
         assert int(unattributed[3]) + int(discarded[3]) + stored == 50_000
@@ -119,14 +73,14 @@ def check_full_store(folder):
             assert [line[1] for line in lines[2:]] == values
 
 
-def from_new_host(i):
+def with_own_host_and_app(i):
     return b"<15>1 2027-01-05T00:00:00Z h%d a%d - - - x" % (i, i)
 
 
 check_full_store("full")
 check_stalled_readers("stalled-apps", "count app", 90, lambda i: with_largest_app(i, b"a"))
-check_stalled_readers("stalled-hosts", "count host", 40_000, from_new_host)
-check_stalled_readers("stalled-search", "search", 40_000, from_new_host)
+check_stalled_readers("stalled-hosts", "count host", 40_000, with_own_host_and_app)
+check_stalled_readers("stalled-search", "search", 40_000, with_own_host_and_app)
 
 # Each of these begins and ends as much of the app does, so it's slow to rule out.
 check_heavy_requests("texts", longest("search last=1", r" lacks=aa\a"))
