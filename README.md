@@ -160,6 +160,6 @@ These are only tested:
 - The answers that readers get, including all of `history`, `discarded` and `hosts`. They're compared with a plain model (src/model.tests) on drawn messages and filters, and long ones are checked for their order and for coming from one snapshot.
 - Crashes, power failures, a full disk, shutdown and concurrent senders, in simulation.
 - That a row takes no more of the disk than its computed size. A run's is proved to count all of its texts, but the store's own bytes are only measured (src/budget.tests).
-- The folder's real size, and that slow readers can't use up the memory. test/flood.py checks both while it floods the built server.
+- The folder's real size, and that slow readers can't use up the memory. test/folder_size.py and test/stalled_readers.py check those on the built server.
 - That crowds and floods can't use up the memory, that a TCP backlog costs no datagrams, and that a flood doesn't shut out TCP. test/bursts.py and test/datagram_flood.py check those on the built server. slow/large_budget.py, which is run by hand, checks that a rewrite at `4G` loses no datagram.
 - That heavy or stalled searches and counts leave time and memory for the senders and the other readers. test/search.py checks that on the built server.

@@ -17,6 +17,14 @@ MOST_DEVICES = 576  # that fit in the smallest budget's least memory
 FIRE = b"<11>1 - gate - - - - fire"
 
 
+def largest(i, filler):
+    return (b"<15>1 - chatty - - - - %d" % i).ljust(65_536, filler)
+
+
+def with_longest_host(i):
+    return b"<191>1 - %0255d - - - - x" % i
+
+
 def least_memory(budget):
     return budget + (128 << 20)
 
