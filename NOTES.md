@@ -24,7 +24,6 @@
 - The word straight after an old-style time that doesn't end in a colon is a zone's name in two cases. `UTC:` or `GMT:` is dropped. Behind a router's header, any other two to seven capital letters and a colon are kept as structured data, such as `[clock zone="CET"]`. The app and the text follow either, and no host is looked for.
 - A sender's own "last message repeated" line is an ordinary message.
 - Over TCP, a number is a message's length only if a space and a priority follow it, as in `9 <13>hello`. Anything else is a line.
-- A TCP message is truncated if it's over 64 KiB, stalls for a minute or is cut off.
 
 ### Dating
 - A year is inferred from the month of arrival in `--zone`, even for a time in UTC.

@@ -107,11 +107,21 @@ Both answers begin with the `unattributed` lines, and one `discarded` line for e
 Each of these requests reads every stored run, taking turns with the senders and the other readers. With a full `1G` budget that takes up to half a second, but a request with hundreds of patterns can take over a minute. A reader that hangs up keeps its place among the connected readers until its answer begins.
 
 ## Limits
-The input can't settle these:
+The server has these limits on connections:
+- Only so many TCP devices can stay connected, such as 576 with 160 MiB of memory. A low limit on open files can make that fewer. Past that number, a quiet device is disconnected, and its next message is lost without being counted.
+- A TCP message that stalls for a minute is truncated. Its connection is closed too, so the device's next message is lost.
+- With `--listen HOST:0`, only TCP is on the port that the server announces. Datagrams that are sent there are lost.
+
+It has these limits on where a TCP message ends:
+- A message that doesn't begin with its length is a line, which ends at a line feed or a zero byte. So a zero byte within a text splits it in two, and messages with no length and no ending are joined into one.
+- A line that begins like `404 <13>` is taken for a message that begins with its length.
+- A message is truncated if it's over 64 KiB, or if it's cut off. A carriage return before the line feed counts toward the 64 KiB.
+
+It has these limits on reading a message:
+- A host's name that isn't ASCII, such as `drucker-büro`, isn't read, so the message is filed under its sender's address. In RFC 5424, that message's time isn't read either, and it gets its time of arrival.
 - A device that sends no name can be filed under its text's first word. The word after an old-style timestamp is the host if it looks like a name, so `Jan  6 10:00:00 Paper jam` is filed under `paper`.
 - A router's header is only read if it begins with its counter, or that counter's colon, and a timestamp follows it, as in `7: rtr1: Jan  6 09:00:00: ` or `: Jan  6 09:00:00: `. Any other stays in the message, along with its counters.
 - A zone's name other than UTC or GMT doesn't change the time. Such names are ambiguous, so a router's `09:00:00 CET:` is still read in `--zone`.
-- A TCP line that begins like `404 <13>` is taken for a counted message.
 
 ## What's proved, and what's tested
 The proofs take the libraries' word for the store's tables and for time zones. They're about calls that return, and about a folder that only this server has written.
