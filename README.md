@@ -1,23 +1,16 @@
 # Central syslog receiver
 
-A syslog server for UDP and TCP. It reads RFC 5424 messages and the older style with no year or time zone, folds each host's repeats into runs, and keeps them within a disk budget by discarding the least severe first. Readers ask for a host's history, or search and count across all hosts, and see what was discarded.
+This server collects the logs of routers, printers and servers in one place, so that an administrator can look through them. Devices send it syslog by UDP or TCP, either as RFC 5424 has it or in the older style with no year or time zone.
 
-## Running it
-Build it with `stet build`, and start it:
+When a host sends the same message several times in a row, however far apart, the server folds them into one *run*, which has a count and the first and last times. It keeps the runs within a disk budget. When that's full, it discards the least severe runs first, and keeps a count of what it discarded. A *reader* connects to a second port to ask for a host's history, or to search and count across all hosts.
 
+## Trying it
+In this folder, build the server and start it. It needs 1152 MiB of memory, and creates the folder `data`.
+
+    stet build
     tmp/main --listen 127.0.0.1:5514 --read-port 5515 --data data
 
-| Option | Meaning |
-|-|-|
-| `--listen HOST:PORT` | Where devices send syslog, by UDP or TCP. `0.0.0.0:514` serves a network. |
-| `--read-port PORT` | Where readers connect. They don't sign in, so it's only on 127.0.0.1. |
-| `--data PATH` | The folder that holds the messages. Keep nothing else in it. |
-| `--budget SIZE` | The most that the folder may take: `1G` by default, and at least `32M`. |
-| `--zone NAME` | The time zone of old-style timestamps, such as `Europe/Berlin`. It's UTC by default, and doesn't apply to a time that's followed by `UTC:` or `GMT:`. |
-
-A fifth of the budget holds messages and the record of discards, and the rest is working space for the store's journal. The server won't start unless its memory limit (the machine's, or `STET_MEMORY`) is at least the budget plus 128 MiB.
-
-Then, in another bash:
+It prints some warnings, which are explained below, and it's ready once it has said `receiving syslog` and `answering readers`. Leave it running, and paste this into another bash. It sends three messages, and then makes four requests.
 
     echo '<27>1 2027-01-05T08:00:00Z gate ospf 7 - - link down' > /dev/udp/127.0.0.1/5514
     echo '<27>1 2027-01-05T08:00:09Z gate ospf 7 - - link down' > /dev/tcp/127.0.0.1/5514
@@ -29,7 +22,7 @@ Then, in another bash:
     ask 'search has="LINK down" sender=127.0.0.0/8 last=10'
     ask count host
 
-In January 2027, that prints:
+The first time, that prints:
 
     run 2027-01-05T08:00:00.000Z 2027-01-05T08:00:09.000Z 2 error daemon 127.0.0.1 ospf 7 - - link down
     end
@@ -40,6 +33,26 @@ In January 2027, that prints:
     count gate 1 2 0
     count printer 1 1 0
     end
+
+The gate's two messages have folded into a run of 2. The printer gave no year, so the server put its message in the twelve months that end with next month. You'll see 2026 there until the end of October 2027, and a later year after that.
+
+Press Ctrl-C to stop the server. It first saves the messages that are waiting.
+
+### The first start's warnings
+The server runs in spite of both warnings. Each names an environment variable.
+- **`DATA_THERE`.** The folder had no store, so the server has begun an empty one. That's expected the first time, but later it would mean a mistyped path or a disk that isn't mounted. Set `DATA_THERE=1` for every later start, and the server will refuse to start without its data.
+- **`BACKUP_SENT`.** The server knows of no backup on another machine, and says so at each start. If these logs need no backup, set `BACKUP_SENT=none`. Otherwise `stet deploy backup` writes the tool `out/backup`, and you set `BACKUP_SENT` to the folder where `out/backup send` writes its receipt.
+
+## Options
+| Option | Meaning |
+|-|-|
+| `--listen HOST:PORT` | Where devices send syslog, by UDP or TCP. `0.0.0.0:514` serves a network. |
+| `--read-port PORT` | Where readers connect. It's only on 127.0.0.1, since they don't sign in, and any user of the machine may read. |
+| `--data PATH` | The folder that holds the messages. Keep nothing else in it. |
+| `--budget SIZE` | The most that the folder may take: `1G` by default, and at least `32M`. |
+| `--zone NAME` | The time zone of every device's old-style timestamps, such as `Europe/Berlin`. It's UTC by default, and doesn't apply to a time that's followed by `UTC:` or `GMT:`. |
+
+A fifth of the budget holds messages and the record of discards, and the rest is working space for the store's journal. The server won't start unless its memory limit (the machine's, or `STET_MEMORY`) is at least the budget plus 128 MiB.
 
 ## A clock that isn't set
 A router that has just rebooted puts a `*` before the month until its clock has been set:
@@ -122,6 +135,15 @@ It has these limits on reading a message:
 - A device that sends no name can be filed under its text's first word. The word after an old-style timestamp is the host if it looks like a name, so `Jan  6 10:00:00 Paper jam` is filed under `paper`.
 - A router's header is only read if it begins with its counter, or that counter's colon, and a timestamp follows it, as in `7: rtr1: Jan  6 09:00:00: ` or `: Jan  6 09:00:00: `. Any other stays in the message, along with its counters.
 - A zone's name other than UTC or GMT doesn't change the time. Such names are ambiguous, so a router's `09:00:00 CET:` is still read in `--zone`.
+
+## Running the tests
+| Command | What it does |
+|-|-|
+| `stet test` | Runs the tests in src/. Those in src/scenes/ run the whole server on a simulated network, disk and clock. |
+| `stet test --scripts` | Also runs the scripts in test/ on the built server. They need Python 3, and take about two minutes. |
+| `stet prove` | Proves the claims that are written in the code. |
+
+Before a change lands, `stet prove --thorough` and `stet test --thorough --scripts` have to pass. One more script, slow/large_budget.py, is too slow for that, so run it by hand as its first lines say.
 
 ## What's proved, and what's tested
 The proofs take the libraries' word for the store's tables and for time zones. They're about calls that return, and about a folder that only this server has written.
