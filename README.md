@@ -146,52 +146,91 @@ It has these limits on reading a message:
 Before a change lands, `stet prove --thorough` and `stet test --thorough --scripts` have to pass. One more script, slow/large_budget.py, is too slow for that, so run it by hand as its first lines say.
 
 ## What's proved, and what's tested
-The proofs take the libraries' word for the store's tables and for time zones. They're about calls that return, and about a folder that only this server has written.
+A rule that's *proved* holds for every input. One that's *tested* held for the inputs that were tried.
+
+### The three promises
+1. **A folded run keeps its exact count and its first and last times.** It's proved that each repeat adds one to its run's count, and leaves the run with the earliest and the latest of its times. Reading the messages beforehand, and writing the run into an answer, are only tested.
+2. **A December message received in January is dated to the year just ended.** This is proved, from the message's bytes to its time, for a message that begins in the usual way, as `<34>Dec 31 23:59:58 ` does. It's only tested for other layouts, such as a time behind a router's header. That the server passes on the right clock and `--zone` is only tested too.
+3. **No error is discarded for space while a debug message remains stored.** This is proved for every batch of messages that's saved, and for every step of shrinking to a smaller budget. The server also checks it as it saves each change. The promise is about messages that reach the store, and "Bursts and floods" says how one can be lost before then.
 
 Nothing proves that a message which was sent gets saved, or that the server stays within its memory. A message that's lost before it's saved is in no count.
 
-**Folding**
-- A message folds if, and only if, it's identical to its host's previous one, isn't truncated, and that one's run is still stored. That adds one to the run's count and leaves it with the earliest and latest times. Any other message begins a run, and no other run changes. That a router's counters are dropped first, so that its repeats are identical, is only tested.
+The proofs take the libraries' word for the store's tables and for time zones. They're about calls that return, and about a folder that only this server has written.
 
-**Discarding**, after each batch of messages is saved, and after each step of shrinking to a smaller budget
-- Nothing stored is less severe than anything that was just discarded, even if that arrived in the same batch. So no error goes while a debug message remains. Of equally severe runs, the one that began to arrive first goes first, whatever its times are.
-- The runs fit their room, going by their computed sizes, and the last run to go wouldn't have fitted. That room is never less than their share of the budget. That shrinking gets all the way down to that share is only tested.
-- A discarded run's count and times join the tally for its own host, day and severity. When the tallies fill their room, those that were added to longest ago join their severity's `unattributed` total, and no more of them than have to.
+### Folding
+It's proved that a message folds exactly when it's identical to its host's previous message, it isn't truncated, and the previous message's run is still stored. Any other message begins a new run. Either way, no other run changes.
 
-**Waiting to be saved**, going by the messages' computed sizes
-- No more than 4 MiB of TCP's messages are ever waiting, and the datagrams stay within their room. The room that's worked out from any budget is at least a quarter of the journal's limit. That the server uses that figure, and that it's enough to outlast a rewrite, are only tested.
-- A datagram that has been read is let in if, and only if, it fits beside the other datagrams, whatever has come by TCP. A TCP message of up to 1 MiB, which is more than any takes, is let in whenever no other is waiting, however many datagrams are. Each one's share of the saving, and how soon it's read, are only tested.
-- Waiting messages are taken for saving once each. They keep their order, except that one by TCP may pass datagrams that have at least 4 MiB of other datagrams ahead of them.
+It's only tested that a router's counters are dropped first, so that its repeats are identical.
 
-**Counting**
+### Discarding
+These are proved of each batch that's saved, and of each step of shrinking:
+- Nothing stored is less severe than anything that was just discarded, even if both arrived in the same batch. Of equally severe runs, the one that began to arrive first goes first, whatever its times are.
+- The runs fit their room, going by the sizes that the server computes, and the last run to go wouldn't have fitted. The room is never less than the runs' share of the budget.
+- A discarded run's count and times join a *tally* for its own host, day and severity, which is what a `discarded` line shows.
+- When the tallies fill their room, the ones that were added to longest ago join their severity's `unattributed` total. No more tallies do so than have to.
+
+It's only tested that shrinking gets all the way down to the new budget. A run's computed size is proved to count all of its texts, but it's only tested that a row takes no more than that on disk (src/budget.tests).
+
+### Keeping count
+These are proved:
 - After every change, the counts of the runs and of the discards add up to the number of messages saved. No count moves to another severity, or to another host's or day's tally.
-- However often a save is tried, its messages are counted at most once. That the save goes through is only tested.
+- However often a save is tried, its messages are counted at most once.
+- The server's own checks of each change, on the counts and on the order of discards, always pass.
 
-**Dating**
-- A message that begins as `<34>Dec 31 23:59:58 ` does, with any priority or none, and that arrives in January in the zone, is dated to that day and time in the year just ended. That's in UTC if the next word is `UTC:` or `GMT:`, and otherwise in the zone. (If the zone's clocks skipped that time, it's only proved to be within eight days.)
-- One that begins as `<34>Jan  6 09:00:00 UTC: ` does, in any month and with `GMT:` too, is dated to exactly that day and time in UTC, in the inferred year, whatever the zone is. That year has to have such a day.
-- The first of those holds with a `*` before the month too. Any other message that begins as `<34>*Mar  1 00:00:41 ` does gets its time of arrival, even with `UTC:` or `GMT:` next, if the inferred year has that day. What follows its priority is otherwise read just as it would be without the `*`.
-- The year that's inferred for any month puts it no later than next month, and no more than ten months back.
-- An old-style timestamp with no `*` stands for its own day and time, in the year that it gives or the inferred one, with the same allowance for a skipped time. That's for the years 1 to 9998.
-- Only the first three of these go all the way from a message's bytes to its time. For any other message, reading its timestamp and filing it under that time are only tested. That includes a plain `Jan  6 09:00:00`, any time behind a router's header, and all RFC 5424 times. Passing on the clock and `--zone`, and choosing within an hour that the clocks repeat, are only tested too.
+It's only tested that a save goes through in the end.
 
-**Searching and counting**, for the filters as they were read
-- A run is found if, and only if, it meets the filters. For `since`, `until` and `severity`, only half of that is proved: no run or tally that may hold a wanted message is passed over. That they leave out the others is only tested.
-- A search keeps only matching runs. Their messages and the omitted ones add up to those of all the matching runs, and none is omitted unless `last` runs were kept.
-- If a run that would have matched was discarded, a tally that covers it matches too, with or without its host. The sums for the `discarded` lines add up to all of the matching tallies.
+### Dating
+These are proved from a message's bytes to its time, with any valid priority or none:
+- A message that begins as `<34>Dec 31 23:59:58 ` does, and that arrives in January in the zone, is dated to that day and time in the year just ended. It may have a `*` before the month. The time is in UTC if the next word is `UTC:` or `GMT:`, and otherwise in the zone.
+- A message that begins as `<34>Jan  6 09:00:00 UTC: ` does, in any month and with `GMT:` too, is dated to exactly that day and time in UTC, whatever the zone is. The year is the inferred one, which has to have such a day.
+- A message that begins as `<34>*Mar  1 00:00:41 ` does gets its time of arrival, unless it's a December message that arrives in January. That holds even with `UTC:` or `GMT:` next, so long as the inferred year has such a day. What follows its priority is otherwise read just as it would be without the `*`.
+
+These are proved only from the point where an old-style timestamp has been read:
+- The inferred year puts the message no later than next month, and no more than ten months back.
+- A timestamp with no `*` stands for its own day and time, in the year that it gives or else the inferred one. That's for the years 1 to 9998.
+
+If the zone's clocks skipped a time, as they do when summer time starts, the message is only proved to be dated within eight days of it.
+
+For every other message, reading its timestamp and filing it under that time are only tested. That includes a plain `Jan  6 09:00:00`, any time behind a router's header, and all RFC 5424 times. The choice within an hour that the clocks repeat is only tested too.
+
+### Waiting to be saved
+These are proved, going by the sizes that the server computes:
+- No more than 4 MiB of TCP's messages are ever waiting, and the waiting datagrams stay within their room.
+- The datagrams' room, as it's worked out from any budget, is at least a quarter of the journal's limit.
+- A datagram that has been read is let in exactly when it fits beside the other datagrams, whatever has come by TCP.
+- A TCP message is let in whenever no other TCP message is waiting, however many datagrams are. That's for a size of up to 1 MiB, which is more than any message takes.
+- Waiting messages are taken for saving once each. They keep their order, except that a TCP message may pass datagrams that have at least 4 MiB of other datagrams ahead of them.
+
+It's only tested that the server gives datagrams the room that it worked out, and that this is enough to outlast a rewrite of the journal. So are the shares of the saving that TCP and UDP get, and how soon a message is read.
+
+### Searching and counting
+These are proved, for the filters as the server has read them:
+- A run is found exactly when it meets the filters. For `since`, `until` and `severity`, it's only proved that no run or tally is passed over if it may hold a wanted message. It's only tested that those three leave out the rest.
+- A search keeps only matching runs. Their messages and the omitted ones add up to the messages of all the matching runs, and no run is omitted unless `last` runs were kept.
+- If a run that would have matched was discarded, then a tally that covers it matches too, with or without its host. The sums for the `discarded` lines add up to all of the matching tallies.
 - A count's messages add up to the same total as a search's, and so do the hosts' shares of the discards.
-- Reading the filters, matching a pattern, the order of the lines, which runs `last` keeps, the numbers of runs, and which severity's or value's line a message is counted in are only tested. So is writing the lines out.
 
-**Printing**
-- No field of a received message has a line ending, or any other character that could control a terminal. Joining the fields into a line is only tested.
+Reading the filters, matching a pattern and writing the lines out are only tested. So are the order of the lines, which runs `last` keeps, the numbers of runs, and which severity's or value's line a message is counted in.
 
-Each change is also checked as it's saved, for the counts and for the order of discards. Those checks are proved to pass for every change that the server makes.
+### Printing
+It's proved that no field of a received message has a line ending, or any other character that could control a terminal. It's only tested that escaping loses nothing, and that the fields are joined into one line.
 
-These are only tested:
-- The rest of parsing, TCP framing, and that escaping loses nothing.
-- The answers that readers get, including all of `history`, `discarded` and `hosts`. They're compared with a plain model (src/model.tests) on drawn messages and filters, and long ones are checked for their order and for coming from one snapshot.
-- Crashes, power failures, a full disk, shutdown and concurrent senders, in simulation.
-- That a row takes no more of the disk than its computed size. A run's is proved to count all of its texts, but the store's own bytes are only measured (src/budget.tests).
-- The folder's real size, and that slow readers can't use up the memory. test/folder_size.py and test/stalled_readers.py check those on the built server.
-- That crowds and floods can't use up the memory, that a TCP backlog costs no datagrams, and that a flood doesn't shut out TCP. test/bursts.py and test/datagram_flood.py check those on the built server. slow/large_budget.py, which is run by hand, checks that a rewrite at `4G` loses no datagram.
-- That heavy or stalled searches and counts leave time and memory for the senders and the other readers. test/search.py checks that on the built server.
+### What else is only tested
+- The rest of parsing, and where a TCP message ends, are tested on examples and on generated input.
+- The answers that readers get, including all of `history`, `discarded` and `hosts`, are compared with a plain model (src/model.tests) on generated messages and filters. Long answers are checked for their order, and for coming from one snapshot.
+- Crashes, power failures, a full disk, shutdowns and senders that act at once are tested in simulation.
+
+The scripts test these on the built server:
+
+| Script | What it checks |
+|-|-|
+| test/folder_size.py | The folder's real size stays within the budget in a flood. |
+| test/bursts.py | A crowd of TCP senders can't use up the memory, and its backlog costs no datagrams. |
+| test/datagram_flood.py | A flood of datagrams can't use up the memory, or shut out TCP. |
+| test/stalled_readers.py | Readers that stall can't use up the memory. |
+| test/search.py | Heavy or stalled searches and counts leave time and memory for the senders and the other readers. |
+| test/shutdowns.py | A clean shutdown saves what has arrived but hasn't been read. |
+| test/routers.py | A router's long runs fold, and its largest messages are read whole. |
+| test/addresses.py | Messages from different addresses don't fold. |
+| test/startup.py | The server refuses to start with too little memory. |
+| slow/large_budget.py | A rewrite of the journal at `4G` loses no datagram. |
