@@ -1,7 +1,7 @@
 // These tests read over a simulated network, from a server whose room can be tiny.
 import random
 import time
-import server/scenarios { close, write_bytes, write_bytes_until }
+import server/scenarios { write_bytes }
 import ./asking { ask }
 import ./message { Event, Severity }
 import ./model { Asked, discard_lines, Filter, Host, Model, run_lines, Sent }

@@ -2,7 +2,6 @@
 import time
 import server/scenarios
 import ../asking { ask }
-import ../samples { moment }
 import ./running { history, send, set_clock, with_server }
 
 with scenarios
